@@ -1,4 +1,5 @@
 // The backgrounds that the ember is seen against, and how each is made to push the eye.
+import json { Json }
 
 // `seems` is how most people see the ember there. Each kind of scenery has an opposite.
 pub type Seeming = brighter | unchanged | dimmer
@@ -12,6 +13,8 @@ pub table Background | label: Str           | seems: Seeming {
   shadowed_tile      | "Shadowed tile"      | :brighter
   lamplit_tile       | "Lamplit tile"       | :dimmer
 }
+
+pub Background is Json
 
 // Every background but the plain wall, which is what they're measured against.
 pub const kinds: List<Background> = [

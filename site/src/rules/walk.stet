@@ -1,0 +1,100 @@
+// A walk home, and how each miss on it splits into forgetting and the background's effect.
+import json { Json }
+import ./background { Background, Seed }
+import ./glow { Level }
+
+// A walk begins and ends at a plain wall, and has another halfway. So every piece of scenery has a
+// measure of her memory on each side of it.
+pub const stop_count = 11
+const plain_every = 5
+
+pub fn is_plain_stop(index: Size) -> Bool { index % plain_every == 0 }
+
+// The glow that's borrowed leaves plenty of room to be wrong in both directions.
+pub const dimmest_target = 38
+pub const brightest_target = 62
+pub type Target = Int where dimmest_target <= it <= brightest_target
+
+pub data Stop { background: Background, seed: Seed, level: Level }
+
+// `stops` has those that she has left, each with the level that she chose there.
+pub type Walk { pub readonly target: Target, pub readonly stops: List<Stop> }
+  claim @stops.size <= stop_count
+  claim every index, stop in @stops { (stop.background == :plain) == is_plain_stop(index) }
+
+pub Stop is Json
+pub Walk is Json
+
+pub fn Walk.new(target: Target) -> Walk { Walk { target, stops: [] } }
+
+pub fn Walk.is_home(self) -> Bool { @stops.size == stop_count }
+
+pub fn Walk.leave(edit self, stop: Stop) {
+  require not @is_home()
+  require (stop.background == :plain) == is_plain_stop(@stops.size)
+  claim @target == old @target and @stops == old @stops + [stop]
+
+  @stops.push(stop)
+}
+
+// These are in levels, and are positive where she left the ember brighter than she borrowed it.
+// `drift` is the part of the miss that's plain forgetting, and `effect` is the background's part.
+pub data Reading { miss: Int, drift: Int, effect: Int }
+
+pub fn Walk.reading(self, index: Size) -> Reading {
+  require index < @stops.size
+  claim result.miss == @stops[index].level - @target
+  claim result.drift + result.effect == result.miss
+  claim if @stops[index].background == :plain { result.effect == 0 }
+
+  miss = @miss(index)
+  drift = @drift(index)
+  Reading { miss, drift, effect: miss - drift }
+}
+
+pub fn Walk.readings(self) -> List<Reading> {
+  List.filled_by(@stops.size, index => @reading(index))
+}
+
+fn Walk.miss(self, index: Size) -> Int { @stops[index].level - @target }
+
+// Her memory is taken to slide evenly from one plain stop to the next. Until she has reached the
+// next, it's taken to have stayed where it was.
+fn Walk.drift(self, index: Size) -> Int {
+  along = index % plain_every
+  before = index - along
+  after = before + plain_every
+  if after >= @stops.size { return @miss(before) }
+  slide = (@miss(after) - @miss(before)) * along
+  @miss(before) + (slide + plain_every / 2).floor_div(plain_every)
+}
+
+pub proof fn every_walk_has_three_plain_stops(walk: Walk) {
+  require walk.is_home()
+  claim every index, stop in walk.stops { (stop.background == :plain) == (index is 0 | 5 | 10) }
+}
+
+// Forgetting is the whole number that's nearest to the straight line between two plain stops.
+pub proof fn drift_follows_the_plain_stops(walk: Walk, index: Size, before: Size) {
+  require walk.is_home() and before is 0 | 5 and before <= index <= before + 5
+
+  spec from = walk.stops[before].level - walk.target
+  spec to = walk.stops[before + 5].level - walk.target
+  spec five_times_line = 5 * from + (to - from) * (index - before)
+  claim -2 <= 5 * walk.reading(index).drift - five_times_line <= 2
+}
+
+// Someone who misremembers the glow, and then matches that memory everywhere, has fooled only
+// herself. No background is blamed.
+pub proof fn forgetting_is_not_blamed_on_scenery(walk: Walk, remembered: Level, index: Size) {
+  require index < walk.stops.size
+  require every stop in walk.stops { stop.level == remembered }
+  claim walk.reading(index).effect == 0
+}
+
+// Someone who gets every plain wall right has forgotten nothing, however the scenery fools her.
+pub proof fn scenery_is_not_blamed_on_forgetting(walk: Walk, index: Size) {
+  require index < walk.stops.size
+  require every stop in walk.stops { stop.background != :plain or stop.level == walk.target }
+  claim walk.reading(index).drift == 0
+}
