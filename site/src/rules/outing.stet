@@ -1,0 +1,96 @@
+// A walk that's under way: where she is, what she can do there, and where she goes next.
+import ./background { Background, Seed, kinds }
+import ./evidence { gather, least_certain }
+import ./glow { Level, Tending, tended }
+import ./walk { Stop, Target, Walk, is_plain_stop }
+
+pub const weakest_gust = 8
+pub const strongest_gust = 24
+
+// How many levels the weather takes the ember from the borrowed glow, in either direction.
+pub type Gust = Int
+  where -strongest_gust <= it <= -weakest_gust or weakest_gust <= it <= strongest_gust
+
+// All that's left to chance about a stop. `tie_break` chooses among kinds that are equally
+// uncertain.
+pub data Luck { gust: Gust, seed: Seed, tie_break: Size }
+
+// At a stop, `level` is the ember's as it is now.
+pub type Place = lender | stop(Stop) | door
+
+pub type Outing { pub readonly walk: Walk, pub readonly place: Place }
+  claim (@place is :door) == @walk.is_home()
+  claim if @place is :lender { @walk.stops.is_empty() }
+  claim if @place is :stop(here) {
+    (here.background == :plain) == is_plain_stop(@walk.stops.size)
+  }
+
+pub fn Outing.new(target: Target) -> Outing { Outing { walk: Walk(target), place: :lender } }
+
+// The level that the ember is shown at.
+pub fn Outing.level(self) -> Level {
+  claim if @place is :lender { result == @walk.target }
+  claim if @place is :stop(here) { result == here.level }
+
+  match @place {
+    :lender => @walk.target
+    :stop(here) => here.level
+    :door => @walk.stops[@walk.stops.size - 1].level
+  }
+}
+
+// The ember can be fanned or shaded only at a stop, so she always studies the glow that she's held
+// to.
+pub fn Outing.tend(edit self, tending: Tending) {
+  claim @walk == old @walk
+  claim match old @place {
+    :stop(here) => @place == :stop(Stop { ..here, level: tended(here.level, tending) })
+    else => @place == old @place
+  }
+
+  if @place is :stop(here) {
+    @place = :stop(Stop { ..here, level: tended(here.level, tending) })
+  }
+}
+
+// Records the ember as she has left it, and takes her on. `earlier` has her finished walks.
+pub fn Outing.move_on(edit self, earlier: List<Walk>, luck: Luck) {
+  claim @walk.target == old @walk.target
+  claim match old @place {
+    :stop(left) => @walk.stops == old @walk.stops + [left]
+    else => @walk == old @walk
+  }
+
+  claim @place is not :lender
+  claim if @place is :stop(here) { here.level == @walk.target + luck.gust }
+  claim if @place is :stop(here) and here.background != :plain {
+    every other in kinds {
+      gather(earlier + [@walk], other).uncertainty()
+        <= gather(earlier + [@walk], here.background).uncertainty()
+    }
+  }
+
+  if @place is :stop(here) { @walk.leave(here) }
+  @place = if @walk.is_home() { :door } else { :stop(next_stop(@walk, earlier, luck)) }
+}
+
+fn next_stop(walk: Walk, earlier: List<Walk>, luck: Luck) -> Stop {
+  Stop {
+    background: next_background(walk, earlier, luck),
+    seed: luck.seed,
+    level: walk.target + luck.gust,
+  }
+}
+
+fn next_background(walk: Walk, earlier: List<Walk>, luck: Luck) -> Background {
+  if is_plain_stop(walk.stops.size) { return :plain }
+  choices = least_certain(earlier + [walk])
+  choices[luck.tie_break % choices.size]
+}
+
+// Whatever level the ember is at, one fan or one shade brings it nearer to the borrowed glow. So no
+// stop is impossible to get right.
+pub proof fn the_glow_is_always_in_reach(level: Level, target: Target) {
+  claim if level < target { tended(level, :fan) == level + 1 }
+  claim if level > target { tended(level, :shade) == level - 1 }
+}
