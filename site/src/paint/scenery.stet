@@ -1,0 +1,20 @@
+// Paints a stretch of street from its background and its seed. It's never told the ember's level.
+import browser
+import random
+import ../rules/background { Background, Seed, Tone, surround }
+import ./brush { Pen, box, gray }
+import ./town { eaves, ground, reach }
+
+pub fn paint(pen: Pen, background: Background, seed: Seed) {
+  var rng = random.new(seed)
+  tones = surround(background, seed)
+  town.sky(pen, edit rng)
+  town.pavement(pen, edit rng)
+  plain_wall(pen, tones.behind)
+}
+
+fn plain_wall(pen: Pen, tone: Tone) {
+  box(pen, gray(tone), -reach, eaves, 2.0 * reach, ground - eaves)
+  box(pen, gray(tone - 22), -reach, eaves, 2.0 * reach, 14.0)
+  box(pen, gray(tone - 16), -reach, ground - 16.0, 2.0 * reach, 16.0)
+}
