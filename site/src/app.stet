@@ -1,26 +1,44 @@
-import browser
-import ./paint/brush
-import ./paint/stamp { Stamp }
-import ./paint/street { Shot }
+// The page's frame, which shows one screen at a time.
+import widgets/dialog
+import widgets/shortcuts
+import ./game
+import ./views/controls { Controls, Welcome }
+import ./views/street { Street }
 
-fn animate(canvas: HTMLCanvasElement) {
-  pen = canvas.get_context("2d") else return
-  var stamp = Stamp()
-  loop {
-    brush.fit_to_screen(canvas)
-    street.paint(pen, edit stamp, Shot { background: :plain, seed: 1, level: 50 })
-    _ = await Window.next_frame()
+action ask_to_give_up() {
+  skip if running
+
+  detail = "This walk won’t be counted."
+  if await dialog.confirm(
+    "Give the coal back?",
+    detail: detail,
+    accept: "Give it back",
+    decline: "Keep walking",
+  ) {
+    game.give_up()
   }
 }
 
 view Page() {
-  <main>
-    <header><h1>"Carry the Ember Home"</h1></header>
-    <canvas
-      class="street"
-      role="img"
-      aria-label="An ember against a plain wall"
-      on.mount={await animate(element)}
-    ></canvas>
+  var listener = shortcuts.Listener()
+
+  fn press(event: KeyEvent) {
+    // If Enter is held down, it mustn't accept one stop after another.
+    if event.key == "Enter" and event.repeat { event.prevent_default() }
+    if game.can_tend and @listener.press(event, controls.commands) is some(tending) {
+      game.tend(tending)
+    }
+  }
+
+  <main on.keydown={press(event)}>
+    <header>
+      <h1>"Carry the Ember Home"</h1>
+      if game.outing is not none {
+        <button class="ghost small" on.click={ask_to_give_up()}>"Start over"</button>
+      }
+    </header>
+    <Street/>
+    if game.outing is some(outing) { <Controls outing={outing}/> } else { <Welcome/> }
+    <dialog.ConfirmDialog/>
   </main>
 }

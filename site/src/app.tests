@@ -1,12 +1,113 @@
-import test_tabs { TestColor, css, open_tab, wait }
+import test_tabs { TestColor, css, wait }
+import ./player { go, heading, level_shown, open_at_first_stop, open_game, street_color }
 
-test "the ember glows against a plain gray wall" with test_tabs {
-  tab = open_tab("/")
-  wait(100ms)
-  street = css("canvas.street")
-  box = tab.bounding_box(street)
-  ember = tab.color_at(street, box.width / 2.0, box.height / 2.0)
-  expect ember.r > ember.g > ember.b and ember.a == 255
-  wall = tab.color_at(street, box.width / 2.0 + 60.0, box.height / 2.0)
-  expect wall == TestColor { r: 76, g: 76, b: 76, a: 255 }
+with test_tabs
+
+test "the coal is studied against the plain wall, where the keys don't change it" {
+  tab = open_game()
+  go(tab, "Borrow a coal")
+  expect heading(tab) == "Study this glow."
+  expect street_color(tab, 60.0, 0.0) == TestColor { r: 76, g: 76, b: 76, a: 255 }
+  borrowed = level_shown(tab)
+  expect 38 <= borrowed <= 62
+  tab.press("right")
+  expect level_shown(tab) == borrowed
+
+  go(tab, "I’ll remember it")
+  expect heading(tab) == "Stop 1 of 11: Plain wall"
+  expect 8 <= (level_shown(tab) - borrowed).abs() <= 24
+}
+
+test "each click or arrow key is one level" {
+  tab = open_at_first_stop()
+  start = level_shown(tab)
+  tab.click("Fan")
+  expect level_shown(tab) == start + 1
+  tab.double_click("Shade")
+  expect level_shown(tab) == start - 1
+  for key in ["up", "right", "right", "left"] { tab.press(key) }
+  expect level_shown(tab) == start + 1
+  tab.key_down("down")
+  tab.key_repeat("down")
+  tab.key_up("down")
+  expect level_shown(tab) == start - 1
+}
+
+test "a long press goes on until it's let go, and adds nothing then" {
+  tab = open_at_first_stop()
+  start = level_shown(tab)
+  tab.hover("Fan")
+  tab.pointer_down()
+  wait(620ms)
+  tab.pointer_up()
+  wait(1s)
+  expect level_shown(tab) == start + 5
+}
+
+test "a long press ends if the pointer slides off, or the touch is interrupted" {
+  tab = open_at_first_stop()
+  start = level_shown(tab)
+  tab.hover("Shade")
+  tab.pointer_down()
+  wait(380ms)
+  tab.point_at(css("h1"), 5.0, 5.0)
+  wait(1s)
+  tab.pointer_up()
+  expect level_shown(tab) == start - 1
+  tab.finger_down("Shade", 20.0, 20.0)
+  wait(380ms)
+  tab.cancel_touch()
+  wait(1s)
+  expect level_shown(tab) == start - 2
+}
+
+test "a press that's still held when she walks on doesn't reach the next stop" {
+  tab = open_at_first_stop()
+  tab.hover("Fan")
+  tab.pointer_down()
+  wait(500ms)
+  tab.press("enter")
+  wait(2s)
+  arrived = level_shown(tab)
+  wait(1s)
+  expect heading(tab).starts_with("Stop 2 of 11") and level_shown(tab) == arrived
+}
+
+test "the ember stops at its limits, and says so" {
+  tab = open_at_first_stop()
+  tab.hover("Fan")
+  tab.pointer_down()
+  wait(6s)
+  tab.pointer_up()
+  expect level_shown(tab) == 100 and tab.is_visible("It won’t burn any brighter than this.")
+  tab.hover("Shade")
+  tab.pointer_down()
+  wait(7s)
+  expect level_shown(tab) == 0 and tab.is_visible("It won’t go any dimmer than this.")
+}
+
+test "Enter accepts one stop, however it's pressed" {
+  tab = open_at_first_stop()
+  tab.click("Fan")
+  tab.press("enter")
+  tab.press("enter")
+  wait(2s)
+  expect heading(tab).starts_with("Stop 2 of 11")
+  tab.key_down("enter")
+  wait(2s)
+  tab.key_repeat("enter")
+  wait(2s)
+  expect heading(tab).starts_with("Stop 3 of 11")
+}
+
+test "starting over asks first" {
+  tab = open_at_first_stop()
+  start = level_shown(tab)
+  tab.click("Start over")
+  tab.press("up")
+  tab.click("Keep walking")
+  expect heading(tab) == "Stop 1 of 11: Plain wall" and level_shown(tab) == start
+  tab.click("Start over")
+  tab.click("Give it back")
+  expect tab.is_visible("Borrow a coal")
 }

@@ -1,0 +1,55 @@
+// A player for the page tests. Like a person, she goes only by what's on the screen.
+import test_tabs { BrowserTab, TestColor, css, open_blank_tab, wait }
+import ./rules/coal { Coal }
+import ./rules/glow { Level, color }
+
+pub fn open_game() -> BrowserTab {
+  tab = open_blank_tab()
+  tab.visit("/")
+  tab.set_frame_rate(10)
+  tab
+}
+
+pub fn heading(tab: BrowserTab) -> Text { tab.texts(css("h2"))[0] }
+
+// Presses a button that starts her walking, and waits until she has arrived.
+pub fn go(tab: BrowserTab, button: Str) {
+  tab.click(button)
+  wait(2s)
+}
+
+pub fn open_at_first_stop() -> BrowserTab {
+  tab = open_game()
+  go(tab, "Borrow a coal")
+  go(tab, "I’ll remember it")
+  tab
+}
+
+// The street's color, this many pixels from the middle of the ember.
+pub fn street_color(tab: BrowserTab, right: F64, down: F64) -> TestColor {
+  street = css("canvas.street")
+  box = tab.bounding_box(street)
+  tab.color_at(street, box.width / 2.0 + right, box.height / 2.0 + down)
+}
+
+// The level that the ember on the street is drawn at, which is read from its middle pixel.
+pub fn level_shown(tab: BrowserTab) -> Level {
+  wait(100ms)
+  height = tab.bounding_box(css("canvas.street")).height
+  level_of(street_color(tab, 0.0, 0.0), Coal(86.0 * height / 600.0))
+}
+
+pub fn level_of(middle: TestColor, coal: Coal) -> Level {
+  grain =
+    coal.grains[coal.height / 2 * coal.width + coal.width / 2] else panic("a coal has a middle")
+  for level in 0..=100 {
+    if middle == pixel_of(level, grain) { return level }
+  }
+
+  panic("that isn't the ember's color at any level")
+}
+
+pub fn pixel_of(level: Level, grain: Int) -> TestColor {
+  shade = color(level, grain)
+  TestColor { r: shade.red, g: shade.green, b: shade.blue, a: 255 }
+}

@@ -1,0 +1,29 @@
+.controls {
+  display: flex;
+  align-items: center;
+  justify-content: space-between;
+  gap: 14px 32px;
+  min-height: 116px;
+  padding-top: 12px;
+}
+
+.prompt h2 { font-size: 1.55rem; }
+.prompt p { margin-top: 4px; color: var(--muted-foreground); font-size: 1rem; }
+
+.buttons { display: flex; flex: none; gap: 10px; }
+.buttons button { min-height: 54px; padding-inline: 20px; font-size: 1rem; }
+.tend { min-width: 136px; user-select: none; -webkit-user-select: none; touch-action: none; }
+.keys { opacity: 0.75; }
+
+@media (hover: none), (max-width: 640px) {
+  .keys { display: none; }
+}
+
+@media (max-width: 860px) and (orientation: portrait) {
+  .controls { flex-direction: column; align-items: stretch; text-align: center; }
+  .prompt { min-height: 84px; }
+  .prompt h2 { font-size: 1.25rem; }
+  .buttons { display: grid; grid-template-columns: 1fr 1fr; }
+  .buttons .primary { grid-column: 1 / -1; }
+  .tend { min-width: 0; }
+}
