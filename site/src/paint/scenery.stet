@@ -2,7 +2,9 @@
 import browser
 import random
 import ../rules/background { Background, Seed, Tone, surround }
+import ./alley
 import ./brush { Pen, box, gray }
+import ./doorway
 import ./town { eaves, ground, reach }
 
 pub fn paint(pen: Pen, background: Background, seed: Seed) {
@@ -10,7 +12,11 @@ pub fn paint(pen: Pen, background: Background, seed: Seed) {
   tones = surround(background, seed)
   town.sky(pen, edit rng)
   town.pavement(pen, edit rng)
-  plain_wall(pen, tones.behind)
+  match background {
+    :alley => alley.paint(pen, edit rng, tones.behind)
+    :doorway => doorway.paint(pen, edit rng, tones.behind)
+    else => plain_wall(pen, tones.behind)
+  }
 }
 
 fn plain_wall(pen: Pen, tone: Tone) {

@@ -1,0 +1,42 @@
+import test_tabs { BrowserTab, TestColor }
+import ../player { go, heading, level_shown, open_at_first_stop, pixel_of, street_color }
+import ../rules/coal { Coal }
+
+with test_tabs
+
+// The ember is 56 by 80 pixels here, so these points are just clear of it.
+fn tones_around(tab: BrowserTab) -> List<Int> {
+  [street_color(tab, 0.0, 58.0).g, street_color(tab, -56.0, 0.0).g, street_color(tab, 56.0, 0.0).g]
+}
+
+// Compares a row and a column of pixels through the ember, edge to edge, with the coal's own.
+fn expect_untinted(tab: BrowserTab) {
+  level = level_shown(tab)
+  coal = Coal(80.0)
+  for (x, y) in [(0, 40), (1, 40), (14, 40), (54, 40), (55, 40), (25, 1), (28, 20), (33, 78)] {
+    grain = coal.grains[y * coal.width + x] else panic("the point is in the coal")
+    expect street_color(tab, F64(x - 28), F64(y - 40)) == pixel_of(level, grain)
+  }
+}
+
+test "each stop shows the background that it names, and none of them tints the ember" {
+  set_time_limit(120s)
+  tab = open_at_first_stop()
+  var seen = Set<Text>()
+  for _ in 0..8 {
+    name = heading(tab).cut_text(": ").1 else panic("a stop's heading has its name")
+    seen.add(name)
+    expect_untinted(tab)
+    [below, left, right] = tones_around(tab) else panic("there are three")
+    match name {
+      "Dark alley" => expect max(below, max(left, right)) < 20
+      "Lit doorway" => expect min(below, min(left, right)) > 230
+      "Plain wall" => expect [below, left, right] == [76, 76, 76]
+      else => {}
+    }
+
+    go(tab, "That’s the glow")
+  }
+
+  expect seen.size == 7
+}
