@@ -26,7 +26,7 @@ main > header {
 }
 
 h1 { font-size: 1.4rem; }
-h1, h2, h3 { font-weight: 500; letter-spacing: 0; }
+h1, h2, h3 { font-family: var(--font-heading); font-weight: 500; letter-spacing: 0; }
 
 canvas {
   display: block;

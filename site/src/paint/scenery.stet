@@ -3,8 +3,10 @@ import browser
 import random
 import ../rules/background { Background, Seed, Tone, surround }
 import ./alley
+import ./awning
 import ./brush { Pen, box, gray }
 import ./doorway
+import ./tiles
 import ./town { eaves, ground, reach }
 
 pub fn paint(pen: Pen, background: Background, seed: Seed) {
@@ -13,9 +15,12 @@ pub fn paint(pen: Pen, background: Background, seed: Seed) {
   town.sky(pen, edit rng)
   town.pavement(pen, edit rng)
   match background {
+    :plain => plain_wall(pen, tones.behind)
     :alley => alley.paint(pen, edit rng, tones.behind)
     :doorway => doorway.paint(pen, edit rng, tones.behind)
-    else => plain_wall(pen, tones.behind)
+    :dark_stripe | :pale_stripe => awning.paint(pen, edit rng, tones)
+    :shadowed_tile => tiles.paint_shadowed(pen, edit rng, tones)
+    :lamplit_tile => tiles.paint_lamplit(pen, edit rng, tones)
   }
 }
 

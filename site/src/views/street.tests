@@ -6,7 +6,7 @@ with test_tabs
 
 // The ember is 56 by 80 pixels here, so these points are just clear of it.
 fn tones_around(tab: BrowserTab) -> List<Int> {
-  [street_color(tab, 0.0, 58.0).g, street_color(tab, -56.0, 0.0).g, street_color(tab, 56.0, 0.0).g]
+  [street_color(tab, 0.0, 47.0).g, street_color(tab, -56.0, 0.0).g, street_color(tab, 56.0, 0.0).g]
 }
 
 // Compares a row and a column of pixels through the ember, edge to edge, with the coal's own.
@@ -32,7 +32,12 @@ test "each stop shows the background that it names, and none of them tints the e
       "Dark alley" => expect max(below, max(left, right)) < 20
       "Lit doorway" => expect min(below, min(left, right)) > 230
       "Plain wall" => expect [below, left, right] == [76, 76, 76]
-      else => {}
+      "Dark awning stripe" => expect below < 20 and min(left, right) > 230
+      "Pale awning stripe" => expect below > 230 and max(left, right) < 20
+      // The shadow is blended in, which can round either way.
+      "Shadowed tile" => expect 75 <= below <= 77 and max(left, right) < 35
+      "Lamplit tile" => expect below == 76 and min(left, right) > 200
+      else => panic("{name} isn't a background")
     }
 
     go(tab, "That’s the glow")
