@@ -4,10 +4,14 @@ import ./rules/glow { Tending }
 import ./rules/outing { Luck, Outing, strongest_gust, weakest_gust }
 import ./rules/walk { brightest_target, dimmest_target }
 
-pub const walking_time = 1800ms
+const walking_time = 1800ms
+const gesture_time = 250ms
 
 // This is none until she borrows a coal.
 pub var outing: Outing? = none
+
+var set_off_at = Clock.monotonic()
+var last_tending = Tending.fan
 
 // She can't do anything between two places, so a second press can't skip a stop.
 pub live is_walking = walk.running
@@ -23,6 +27,8 @@ pub fn borrow_coal() {
 pub fn tend(tending: Tending) {
   if not @can_tend { return }
   if edit @outing is some(current) { current.tend(tending) }
+  @last_tending = tending
+  gesture()
 }
 
 pub fn move_on() {
@@ -40,8 +46,24 @@ pub fn give_up() {
 action walk() {
   restart if running
 
+  @set_off_at = Clock.monotonic()
   await sleep(walking_time)
 }
+
+// How far she has come from the last place, from 0 to 1.
+pub fn progress() -> F64 {
+  if not @is_walking { return 1.0 }
+  min(F64((Clock.monotonic() - @set_off_at).ms()) / F64(walking_time.ms()), 1.0)
+}
+
+// She's seen to fan or shade for a moment after each press.
+action gesture() {
+  restart if running
+
+  await sleep(gesture_time)
+}
+
+pub fn is_seen_to(tending: Tending) -> Bool { gesture.running and @last_tending == tending }
 
 fn roll() -> Luck {
   strength = weakest_gust + Random.below(strongest_gust - weakest_gust + 1)

@@ -22,7 +22,12 @@ fn side_wall(pen: Pen, near: F64, far: F64, tone: Tone) {
   shape(pen, cool(tone + 5), "M{near} {eaves} L{far} -150 V170 L{near} {ground} z")
   for course in 1..9 {
     down = F64(course) / 9.0
-    line(pen, cool(tone), 2.0, "M{near} {eaves + (ground - eaves) * down} L{far} {-150.0 + 320.0 * down}")
+    line(
+      pen,
+      cool(tone),
+      2.0,
+      "M{near} {eaves + (ground - eaves) * down} L{far} {-150.0 + 320.0 * down}",
+    )
   }
 }
 
@@ -32,7 +37,12 @@ fn washing(pen: Pen, edit rng: Rng, gap: F64, tone: Tone) {
     if rng.chance(0.25) { continue }
     x = 56.0 * F64(peg)
     y = -175.0 - 20.0 * (x / gap).powi(2)
-    outline = if rng.chance(0.6) { "h26 l10 12 l-7 6 l-4 -4 v28 h-24 v-28 l-4 4 l-7 -6 z" } else { "h26 l3 48 h-12 l-4 -32 l-4 32 h-12 z" }
+    outline = if rng.chance(0.6) {
+      "h26 l10 12 l-7 6 l-4 -4 v28 h-24 v-28 l-4 4 l-7 -6 z"
+    } else {
+      "h26 l3 48 h-12 l-4 -32 l-4 32 h-12 z"
+    }
+
     shape(pen, cool(tone + 12 + rng.below(14)), "M{x - 13.0} {y} {outline}")
   }
 }

@@ -12,7 +12,9 @@ const half = 6.5 * coal_width
 const top = -135.0
 const hem = 100.0
 
-const trades: List<Text> = ["BAKERY", "TEA & COFFEE", "APOTHECARY", "CHEESEMONGER", "SWEETS", "GROCER"]
+const trades: List<Text> = [
+  "BAKERY", "TEA & COFFEE", "APOTHECARY", "CHEESEMONGER", "SWEETS", "GROCER",
+]
 
 pub fn paint(pen: Pen, edit rng: Rng, tones: Surround) {
   houses.neighbors(pen, edit rng, half + 30.0, 19, 0.5)
@@ -50,7 +52,9 @@ fn shop_window(pen: Pen, edit rng: Rng) {
   for pane in -2..=2 {
     left = 148.0 * F64(pane) - 68.0
     fade(pen, "#55553f", "#aaa57c", left, hem, 136.0, 116.0)
-    for place in 0..4 { jar(pen, edit rng, left + 21.0 + 31.0 * F64(place), hem + 116.0) }
+    for place in 0..4 {
+      jar(pen, edit rng, left + 21.0 + 31.0 * F64(place), hem + 116.0)
+    }
   }
 }
 

@@ -37,7 +37,12 @@ fn hall(pen: Pen, half: F64, tone: Tone) {
   line(pen, warm(tone - 22), 3.0, "M{-half} 185 H{half}")
   line(pen, warm(tone - 34), 4.0, "M92 135 h50 m-44 0 v56 m38 0 v-56")
   oval(pen, warm(tone - 34), 117.0, 121.0, 9.0, 13.0)
-  line(pen, warm(tone - 28), 2.0, "M117 110 q-2 -16 -12 -24 m12 24 q0 -20 2 -32 m-2 32 q6 -14 14 -20")
+  line(
+    pen,
+    warm(tone - 28),
+    2.0,
+    "M117 110 q-2 -16 -12 -24 m12 24 q0 -20 2 -32 m-2 32 q6 -14 14 -20",
+  )
   line(pen, warm(tone - 22), 3.0, "M-142 -60 h40 v54 h-40 z")
 }
 

@@ -34,10 +34,25 @@ pub fn front(pen: Pen, edit rng: Rng, left: F64, width: F64, lightness: Int) {
   box(pen, "#0f131d", chimney, top - 58.0, 34.0, 30.0)
   box(pen, "#0f131d", chimney - 4.0, top - 62.0, 42.0, 7.0)
   shape(pen, "#0f131d", "M{left} {top} l24 -34 h{width - 48.0} l24 34 z")
-  fade(pen, "hsl({hue} 17% {lightness - 3}%)", "hsl({hue} 15% {lightness + 2}%)", left, top, width, ground - top)
+  fade(
+    pen,
+    "hsl({hue} 17% {lightness - 3}%)",
+    "hsl({hue} 15% {lightness + 2}%)",
+    left,
+    top,
+    width,
+    ground - top,
+  )
   for _ in 0..(width / 7.0).to_int_clamped(0, 200) {
     tint = if rng.chance(0.5) { "rgb(255 255 255 / 0.035)" } else { "rgb(0 0 0 / 0.11)" }
-    box(pen, tint, left + (width - 28.0) * rng.float(), eaves + 14.0 * F64(1 + rng.below(29)), 28.0, 11.0)
+    box(
+      pen,
+      tint,
+      left + (width - 28.0) * rng.float(),
+      eaves + 14.0 * F64(1 + rng.below(29)),
+      28.0,
+      11.0,
+    )
   }
 
   box(pen, "hsl({hue} 12% {lightness + 7}%)", left, top, width, 8.0)
@@ -51,7 +66,11 @@ pub fn sash_window(pen: Pen, x: F64, top: F64, is_lit: Bool) {
   box(pen, "#0c0e14", x - 39.0, top - 4.0, 78.0, 118.0)
   if is_lit {
     fade(pen, "#bdb489", "#e6ddb0", x - 34.0, top, 68.0, 110.0)
-    shape(pen, "rgb(70 80 70 / 0.4)", "M{x - 34.0} {top} h26 q-4 56 -26 76 z m68 0 h-26 q4 56 26 76 z")
+    shape(
+      pen,
+      "rgb(70 80 70 / 0.4)",
+      "M{x - 34.0} {top} h26 q-4 56 -26 76 z m68 0 h-26 q4 56 26 76 z",
+    )
   } else {
     fade(pen, "#1c2434", "#10141d", x - 34.0, top, 68.0, 110.0)
     shape(pen, "rgb(160 185 225 / 0.06)", "M{x - 34.0} {top + 70.0} l68 -62 v26 l-68 62 z")

@@ -1,19 +1,32 @@
 // Paints a stretch of street from its background and its seed. It's never told the ember's level.
 import browser
-import random
-import ../rules/background { Background, Seed, Tone, surround }
+import random { Rng }
+import ../rules/background { Background, Surround, Tone, surround }
+import ../rules/shot { Scene }
 import ./alley
 import ./awning
 import ./brush { Pen, box, gray }
 import ./doorway
+import ./home
 import ./tiles
 import ./town { eaves, ground, reach }
 
-pub fn paint(pen: Pen, background: Background, seed: Seed) {
-  var rng = random.new(seed)
-  tones = surround(background, seed)
+// `shift` moves the whole stretch to the right.
+pub fn paint_at(pen: Pen, scene: Scene, shift: F64) {
+  var rng = random.new(if scene is :street(_, seed) { seed } else { 0 })
+  pen.save()
+  pen.translate(shift, 0)
   town.sky(pen, edit rng)
   town.pavement(pen, edit rng)
+  match scene {
+    :street(background, seed) => buildings(pen, edit rng, background, surround(background, seed))
+    :home => home.paint(pen, edit rng)
+  }
+
+  pen.restore()
+}
+
+fn buildings(pen: Pen, edit rng: Rng, background: Background, tones: Surround) {
   match background {
     :plain => plain_wall(pen, tones.behind)
     :alley => alley.paint(pen, edit rng, tones.behind)

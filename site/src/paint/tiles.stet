@@ -40,7 +40,14 @@ fn wall(pen: Pen, edit rng: Rng, tones: Surround) {
     y = (F64(row) - 0.5) * tile_height
     for column in -4..=4 {
       tone = if (row + column) % 2 == 0 { tones.behind } else { tones.beside }
-      box(pen, gray(tone), (F64(column) - 0.5) * tile_width, y, tile_width, min(tile_height, ground - y))
+      box(
+        pen,
+        gray(tone),
+        (F64(column) - 0.5) * tile_width,
+        y,
+        tile_width,
+        min(tile_height, ground - y),
+      )
     }
   }
 }
@@ -61,7 +68,10 @@ fn cast_shade(pen: Pen, slant: F64, inside: F64, outside: F64) {
 fn balcony(pen: Pen, x: F64) {
   box(pen, "#343b48", x - 190.0, top - 14.0, 380.0, 16.0)
   line(pen, "#59637a", 4.0, "M{x - 184.0} {top - 76.0} h368")
-  for rail in -8..=8 { line(pen, "#4a5366", 2.5, "M{x + 23.0 * F64(rail)} {top - 74.0} v60") }
+  for rail in -8..=8 {
+    line(pen, "#4a5366", 2.5, "M{x + 23.0 * F64(rail)} {top - 74.0} v60")
+  }
+
   for side in [-1.0, 1.0] {
     shape(pen, "#262c37", "M{x + side * 140.0 - 9.0} {top} h18 v18 l-9 20 l-9 -20 z")
   }

@@ -19,8 +19,10 @@ pub const commands: List<Command<Tending>> = [
 pub view Welcome() {
   <div class="controls">
     <div class="prompt">
-      <h2>"Your stove has gone out."</h2>
-      <p>"Borrow a coal, learn its glow, and keep it just that bright for {stop_count} stops."</p>
+      <h2>"This coal never changes. Does it look that way?"</h2>
+      <p>
+        "Your stove has gone out. Borrow a coal, learn its glow, and keep it just that bright through {stop_count} stops in the rain. Then see what the street did to your eyes."
+      </p>
     </div>
     <div class="buttons">
       <button class="primary" autofocus on.click={game.borrow_coal()}>"Borrow a coal"</button>

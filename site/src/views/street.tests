@@ -1,5 +1,5 @@
-import test_tabs { BrowserTab, TestColor }
-import ../player { go, heading, level_shown, open_at_first_stop, pixel_of, street_color }
+import test_tabs { BrowserTab, wait }
+import ../player { go, heading, level_shown, open_at_first_stop, open_game, pixel_of, street_color }
 import ../rules/coal { Coal }
 
 with test_tabs
@@ -44,4 +44,29 @@ test "each stop shows the background that it names, and none of them tints the e
   }
 
   expect seen.size == 7
+}
+
+test "on the first screen the scenery changes, and the coal doesn't" {
+  tab = open_game()
+  wait(1s)
+  expect level_shown(tab) == 50 and street_color(tab, 56.0, 0.0).g > 230
+  wait(2800ms)
+  expect level_shown(tab) == 50
+  expect_untinted(tab)
+  wait(2s)
+  expect level_shown(tab) == 50 and street_color(tab, 56.0, 0.0).g < 20
+}
+
+test "neither the fade, the smoke nor the passing street tints the ember" {
+  tab = open_game()
+  tab.click("Borrow a coal")
+  wait(400ms)
+  expect_untinted(tab)
+  wait(2s)
+  go(tab, "I’ll remember it")
+  tab.click("Shade")
+  expect_untinted(tab)
+  tab.click("That’s the glow")
+  wait(800ms)
+  expect_untinted(tab)
 }
