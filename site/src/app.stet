@@ -3,6 +3,7 @@ import widgets/dialog
 import widgets/shortcuts
 import ./game
 import ./views/controls { Controls, Welcome }
+import ./views/doorstep { Doorstep }
 import ./views/street { Street }
 
 action ask_to_give_up() {
@@ -33,12 +34,16 @@ view Page() {
   <main on.keydown={press(event)}>
     <header>
       <h1>"Carry the Ember Home"</h1>
-      if game.outing is not none {
+      if game.outing?.place is some(:lender | :stop(_)) {
         <button class="ghost small" on.click={ask_to_give_up()}>"Start over"</button>
       }
     </header>
-    <Street/>
-    if game.outing is some(outing) { <Controls outing={outing}/> } else { <Welcome/> }
+    if game.lined_up is some(walk) {
+      <Doorstep walk={walk}/>
+    } else {
+      <Street/>
+      if game.outing is some(outing) { <Controls outing={outing}/> } else { <Welcome/> }
+    }
     <dialog.ConfirmDialog/>
   </main>
 }

@@ -2,13 +2,16 @@
 import ./rules/background { seed_count }
 import ./rules/glow { Tending }
 import ./rules/outing { Luck, Outing, strongest_gust, weakest_gust }
-import ./rules/walk { brightest_target, dimmest_target }
+import ./rules/walk { Walk, brightest_target, dimmest_target }
 
 const walking_time = 1800ms
 const gesture_time = 250ms
 
 // This is none until she borrows a coal.
 pub var outing: Outing? = none
+
+// The finished walk whose embers are lined up, in place of the street.
+pub var lined_up: Walk? = none
 
 var set_off_at = Clock.monotonic()
 var last_tending = Tending.fan
@@ -20,6 +23,7 @@ pub live can_tend = @outing?.place is some(:stop(_)) and not @is_walking
 
 pub fn borrow_coal() {
   if @is_walking { return }
+  @lined_up = none
   @outing = Outing(dimmest_target + Random.below(brightest_target - dimmest_target + 1))
   walk()
 }
@@ -33,8 +37,14 @@ pub fn tend(tending: Tending) {
 
 pub fn move_on() {
   if @is_walking { return }
-  luck = roll()
-  if edit @outing is some(current) { current.move_on([], luck) }
+  var current = @outing else return
+  if current.place is :door {
+    (@outing, @lined_up) = (none, current.walk)
+    return
+  }
+
+  current.move_on([], roll())
+  @outing = current
   walk()
 }
 

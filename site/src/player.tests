@@ -53,3 +53,10 @@ pub fn pixel_of(level: Level, grain: Int) -> TestColor {
   shade = color(level, grain)
   TestColor { r: shade.red, g: shade.green, b: shade.blue, a: 255 }
 }
+
+pub fn set_level(tab: BrowserTab, level: Level) {
+  change = level - level_shown(tab)
+  for _ in 0..change.abs() {
+    tab.press(if change > 0 { "up" } else { "down" })
+  }
+}

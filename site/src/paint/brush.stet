@@ -63,3 +63,5 @@ pub fn fit_to_screen(canvas: HTMLCanvasElement) {
   if canvas.width != width { canvas.width = width }
   if canvas.height != height { canvas.height = height }
 }
+
+pub fn prefers_stillness() -> Bool { Window.matches_media("(prefers-reduced-motion: reduce)") }

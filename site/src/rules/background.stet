@@ -4,14 +4,14 @@ import json { Json }
 // `seems` is how most people see the ember there. Each kind of scenery has an opposite.
 pub type Seeming = brighter | unchanged | dimmer
 
-pub table Background | label: Str           | seems: Seeming {
-  plain              | "Plain wall"         | :unchanged
-  alley              | "Dark alley"         | :brighter
-  doorway            | "Lit doorway"        | :dimmer
-  dark_stripe        | "Dark awning stripe" | :brighter
-  pale_stripe        | "Pale awning stripe" | :dimmer
-  shadowed_tile      | "Shadowed tile"      | :brighter
-  lamplit_tile       | "Lamplit tile"       | :dimmer
+pub table Background | label: Str           | short_label: Str | seems: Seeming {
+  plain              | "Plain wall"         | "Plain"          | :unchanged
+  alley              | "Dark alley"         | "Alley"          | :brighter
+  doorway            | "Lit doorway"        | "Doorway"        | :dimmer
+  dark_stripe        | "Dark awning stripe" | "Dark stripe"    | :brighter
+  pale_stripe        | "Pale awning stripe" | "Pale stripe"    | :dimmer
+  shadowed_tile      | "Shadowed tile"      | "Shadow"         | :brighter
+  lamplit_tile       | "Lamplit tile"       | "Lamplight"      | :dimmer
 }
 
 pub Background is Json

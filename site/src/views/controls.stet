@@ -37,7 +37,7 @@ pub view Controls(outing: Outing) {
     <div class="prompt" role="status"><h2>{@title}</h2><p>{@advice}</p></div>
     // The key starts the buttons afresh at each place, so a press never carries over to the next.
     <div class="buttons" key={outing.walk.stops.size}>
-      if outing.place is not :lender {
+      if outing.place is :stop(_) {
         <TendButton tending={:shade}/>
         <TendButton tending={:fan}/>
       }
@@ -47,7 +47,11 @@ pub view Controls(outing: Outing) {
         autofocus={not game.is_walking}
         on.click={game.move_on()}
       >
-        if outing.place is :lender { "I’ll remember it" } else { "That’s the glow" }
+        match outing.place {
+          :lender => "I’ll remember it"
+          :stop(_) => "That’s the glow"
+          :door => "Line them up"
+        }
         <span class="keys" aria-hidden="true"><KeyCaps keys="enter"/></span>
       </button>
     </div>
@@ -56,7 +60,7 @@ pub view Controls(outing: Outing) {
 
 fn words(outing: Outing, is_walking: Bool) -> (Text, Text) {
   match outing.place {
-    :lender if is_walking => ("Off to the neighbor’s…", "She has a coal to spare.")
+    :lender if is_walking => ("Off to the neighbor’s…", "There’s a coal to spare.")
     :lender =>
       ("Study this glow.", "Take your time. You won’t be shown it again until you’re home.")
     :stop(_) if is_walking => ("Walking on…", "Wind and rain are getting at the coal.")
@@ -64,7 +68,11 @@ fn words(outing: Outing, is_walking: Bool) -> (Text, Text) {
       "Stop {outing.walk.stops.size + 1} of {stop_count}: {here.background.label}",
       advice_at(here),
     )
-    :door => ("Nearly home…", "There’s your door.")
+    :door if is_walking => ("Nearly home…", "There’s your door.")
+    :door => (
+      "You’re home.",
+      "You chose {stop_count} glows, and each looked right at the time. Are they alike?",
+    )
   }
 }
 

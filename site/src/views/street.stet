@@ -31,7 +31,7 @@ fn animate(canvas: HTMLCanvasElement) {
   var last_frame = await Window.next_frame()
   loop {
     brush.fit_to_screen(canvas)
-    if Window.matches_media("(prefers-reduced-motion: reduce)") {
+    if brush.prefers_stillness() {
       street.paint(pen, edit stamp, held_still(current_shot(motion.seconds)), Motion {
         ..motion,
         seconds: 0.0,

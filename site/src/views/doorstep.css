@@ -1,0 +1,35 @@
+.doorstep { display: grid; grid-template-columns: minmax(0, 1fr); gap: 22px; padding-block: 12px 48px; }
+
+.heading, figcaption {
+  display: flex;
+  flex-wrap: wrap;
+  align-items: center;
+  justify-content: space-between;
+  gap: 10px 24px;
+}
+
+h2 { font-size: clamp(1.5rem, 4vw, 2.1rem); outline: none; }
+.heading button { min-height: 46px; padding-inline: 20px; font-size: 1rem; }
+
+figure { margin: 0; }
+figcaption { margin: 0 0 10px; color: var(--muted-foreground); font-size: 0.95rem; }
+
+.strip { height: clamp(72px, 12vw, 132px); }
+
+.captions {
+  display: grid;
+  grid-auto-columns: minmax(0, 1fr);
+  grid-auto-flow: column;
+  margin: 8px 0 0;
+  padding: 0;
+  list-style: none;
+}
+
+.captions li { display: flex; flex-direction: column; align-items: center; margin: 0; }
+.captions b { font-size: 1.05rem; font-variant-numeric: tabular-nums; }
+.captions span { color: var(--muted-foreground); font-size: 0.82rem; white-space: nowrap; }
+
+@media (max-width: 860px) {
+  .captions b { font-size: 0.9rem; }
+  .captions span { margin-top: 4px; writing-mode: vertical-rl; }
+}
