@@ -7,6 +7,7 @@
   color-scheme: dark;
   --font-heading: "Iowan Old Style", "Palatino Linotype", Palatino, Georgia, "Liberation Serif", serif;
   --radius: 10px;
+  --push: #7cc0dd;
 }
 
 html, body { background: #101114; }
@@ -27,6 +28,8 @@ main > header {
 
 h1 { font-size: 1.4rem; }
 h1, h2, h3 { font-family: var(--font-heading); font-weight: 500; letter-spacing: 0; }
+h3 { font-size: 1.4rem; }
+section > p { color: var(--muted-foreground); font-size: 0.95rem; }
 
 canvas {
   display: block;

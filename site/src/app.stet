@@ -6,6 +6,9 @@ import ./views/controls { Controls, Welcome }
 import ./views/doorstep { Doorstep }
 import ./views/street { Street }
 
+// Nobody's walks are erased without a yes.
+claim before game.erase_notebook() { dialog.confirm returned true }
+
 action ask_to_give_up() {
   skip if running
 
@@ -36,6 +39,8 @@ view Page() {
       <h1>"Carry the Ember Home"</h1>
       if game.outing?.place is some(:lender | :stop(_)) {
         <button class="ghost small" on.click={ask_to_give_up()}>"Start over"</button>
+      } else if game.outing is none and game.lined_up is none and not game.walks.is_empty() {
+        <button class="ghost small" on.click={game.show_last_walk()}>"Your last walk"</button>
       }
     </header>
     if game.lined_up is some(walk) {

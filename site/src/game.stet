@@ -1,11 +1,16 @@
 // The game's state, and all that the player can do to it.
+import storage
 import ./rules/background { seed_count }
 import ./rules/glow { Tending }
+import ./rules/notebook { Notebook }
 import ./rules/outing { Luck, Outing, strongest_gust, weakest_gust }
 import ./rules/walk { Walk, brightest_target, dimmest_target }
 
 const walking_time = 1800ms
 const gesture_time = 250ms
+
+live notebook = storage.slot("notebook", Notebook())
+pub live walks = @notebook.value.walks
 
 // This is none until she borrows a coal.
 pub var outing: Outing? = none
@@ -43,7 +48,8 @@ pub fn move_on() {
     return
   }
 
-  current.move_on([], roll())
+  current.move_on(@walks, roll())
+  if current.place is :door { @notebook.change(it => it.add(current.walk)) }
   @outing = current
   walk()
 }
@@ -51,6 +57,15 @@ pub fn move_on() {
 pub fn give_up() {
   walk.stop()
   @outing = none
+}
+
+pub fn show_last_walk() {
+  @lined_up = @walks.last()
+}
+
+pub fn erase_notebook() {
+  @notebook.set(Notebook())
+  @lined_up = none
 }
 
 action walk() {

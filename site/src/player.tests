@@ -1,10 +1,14 @@
 // A player for the page tests. Like a person, she goes only by what's on the screen.
+import json
 import test_tabs { BrowserTab, TestColor, css, open_blank_tab, wait }
 import ./rules/coal { Coal }
 import ./rules/glow { Level, color }
+import ./rules/walk { Walk }
 
-pub fn open_game() -> BrowserTab {
+// `walks` are those that she has already finished.
+pub fn open_game(walks: List<Walk> = []) -> BrowserTab {
   tab = open_blank_tab()
+  if not walks.is_empty() { tab.store(:local, "notebook", "\{\"walks\":{json.encode(walks)}}") }
   tab.visit("/")
   tab.set_frame_rate(10)
   tab

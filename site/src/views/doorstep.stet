@@ -4,6 +4,7 @@ import ../paint/lineup { Exhibit }
 import ../rules/shot { scene_of }
 import ../rules/walk { Walk }
 import ./ember_row { EmberRow }
+import ./notebook { NotebookPage }
 
 pub view Doorstep(walk: Walk) {
   <div class="doorstep">
@@ -12,6 +13,7 @@ pub view Doorstep(walk: Walk) {
       <button class="primary" on.click={game.borrow_coal()}>"Walk again"</button>
     </div>
     <Strip walk={walk}/>
+    <NotebookPage walks={game.walks}/>
   </div>
 }
 

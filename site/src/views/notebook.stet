@@ -1,0 +1,111 @@
+// What all her walks together say about each kind of background.
+import fields
+import extra/data_table
+import widgets/dialog
+import ../game
+import ../rules/background { Background, kinds }
+import ../rules/evidence { Estimate, Evidence, Verdict, gather, least_certain }
+import ../rules/walk { Walk }
+import ../rules/wording { signed_mean }
+
+data Row { background: Text, stops: Int, mean: F64?, margin: F64?, verdict: Text }
+Row is fields.Fields
+
+const columns = [
+  data_table.column("background", "Background"),
+  data_table.column("stops", "Stops"),
+  data_table.column("mean", "Average push"),
+  data_table.column(
+    "plot",
+    "Left dimmer ↔ left brighter",
+    sortable: false,
+    cell_class: "wide-only",
+    has_data: false,
+  ),
+  data_table.column("verdict", "To your eyes", cell_class: "wrap"),
+]
+
+table verdict_text(verdict: Verdict) -> Str {
+  :untried        => "Not met yet"
+  :unclear        => "Can’t tell yet"
+  :looks_brighter => "It looks brighter, so you shade it"
+  :looks_dimmer   => "It looks dimmer, so you fan it"
+}
+
+fn row_for(evidence: Evidence) -> Row {
+  estimate = evidence.estimate()
+  Row {
+    background: evidence.background.label,
+    stops: evidence.effects.size,
+    mean: estimate?.mean,
+    margin: estimate?.margin,
+    verdict: verdict_text(evidence.verdict()),
+  }
+}
+
+fn coming_next(candidates: [Background]) -> Text {
+  names = candidates.map(kind => "the {kind.label.lower_ascii()}").join(" or ")
+  "Your next walk’s first scenery will be {names}, whose effect on you is least certain."
+}
+
+action ask_to_erase() {
+  skip if running
+
+  detail = "Every walk so far will be erased, so that someone else can play."
+  if await dialog.confirm(
+    "Start a new notebook?",
+    detail: detail,
+    accept: "Erase",
+    is_destructive: true,
+  ) {
+    game.erase_notebook()
+  }
+}
+
+pub view NotebookPage(walks: List<Walk>) {
+  live rows = kinds.map(kind => row_for(gather(walks, kind)))
+  live table = data_table.table(@rows, row => row.background, columns)
+  live reach = @rows.map(row => (row.mean else 0.0).abs() + (row.margin else 1.0)).max() else 1.0
+
+  <section class="notebook">
+    <header>
+      <h3>"Your eyes, after {walks.size.with_noun("walk", "walks")}"</h3>
+      <button class="ghost small" on.click={ask_to_erase()}>"Start a new notebook"</button>
+    </header>
+    <p>
+      "Each push is in levels, with forgetting taken out. The ± is a rough margin of doubt, which narrows as your stops agree."
+    </p>
+    <data_table.Table table={@table} label="The effect of each background" cards={false}>
+      view cell(row, field) {
+        match (field, row.mean, row.margin) {
+          ("mean", some(mean), some(margin)) => "{signed_mean(mean)} ± {margin.to_fixed(1)}"
+          ("plot", some(mean), some(margin)) => <Interval
+            estimate={Estimate { mean, margin }}
+            reach={@reach}
+          />
+          ("plot", _, _) => ""
+          else => "{@table.cell_text(row, field)}"
+        }
+      }
+    </data_table.Table>
+    <p class="next">{coming_next(least_certain(walks))}</p>
+  </section>
+}
+
+// `reach` is how many levels there are from the middle to each end.
+view Interval(estimate: Estimate, reach: F64) {
+  center = 50.0 + 47.0 * estimate.mean / reach
+  spread = 47.0 * estimate.margin / reach
+
+  <svg class="interval" aria-hidden="true">
+    <line class="zero" x1="50%" x2="50%" y1="0" y2="100%"/>
+    <line
+      class="margin"
+      x1="{(center - spread).to_fixed(1)}%"
+      x2="{(center + spread).to_fixed(1)}%"
+      y1="50%"
+      y2="50%"
+    />
+    <circle cx="{center.to_fixed(1)}%" cy="50%" r="5"/>
+  </svg>
+}

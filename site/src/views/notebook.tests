@@ -1,0 +1,104 @@
+import test_tabs { BrowserTab, css }
+import ../player { go, heading, open_game }
+import ../rules/samples { walk_of }
+
+with test_tabs
+
+// She remembers this one 2 levels too bright. Her pushes are −10 and −6 in the alley, +8 and −8 in
+// the doorway, and then −5, +5, −3 and +3.
+const first = walk_of(50, [52, 42, 60, 47, 57, 52, 49, 55, 46, 44, 52])
+
+fn rows(tab: BrowserTab) -> List<Text> { tab.texts(css(".notebook tbody tr")) }
+
+fn walk_home(tab: BrowserTab) {
+  tab.set_frame_rate(2)
+  go(tab, "Borrow a coal")
+  go(tab, "I’ll remember it")
+  for _ in 0..11 { go(tab, "That’s the glow") }
+}
+
+test "the notebook has each background's push, and the next walk goes where it says" {
+  tab = open_game(walks: [first])
+  tab.click("Your last walk")
+  expect rows(tab) == [
+    "Dark alley 2 −8.0 ± 5.7 It looks brighter, so you shade it",
+    "Lit doorway 2 0.0 ± 12.4 Can’t tell yet",
+    "Dark awning stripe 1 −5.0 ± 10.0 Can’t tell yet",
+    "Pale awning stripe 1 +5.0 ± 10.0 Can’t tell yet",
+    "Shadowed tile 1 −3.0 ± 10.0 Can’t tell yet",
+    "Lamplit tile 1 +3.0 ± 10.0 Can’t tell yet",
+  ]
+
+  // The widest interval reaches 15 levels, which is drawn 47% from the middle.
+  expect tab.attribute(css(".notebook tr:first-child circle"), "cx") == "24.9%"
+  expect tab.attribute(css(".notebook tr:nth-child(4) .margin"), "x2") == "97.0%"
+  expect tab.has_text(css(".next"), "will be the lit doorway, whose")
+
+  go(tab, "Walk again")
+  go(tab, "I’ll remember it")
+  go(tab, "That’s the glow")
+  expect heading(tab) == "Stop 2 of 11: Lit doorway"
+}
+
+test "the notebook adds up several walks" {
+  second = walk_of(40, [40, 54, 54, 54, 54, 40, 54, 54, 54, 54, 40], route: [:pale_stripe])
+  tab = open_game(walks: [first, second])
+  tab.click("Your last walk")
+  expect tab.is_visible("Your eyes, after 2 walks") and tab.texts(css(".captions b"))[0] == "40"
+  expect rows(tab)[3] == "Pale awning stripe 9 +13.0 ± 2.2 It looks dimmer, so you fan it"
+}
+
+test "a walk is saved once, as soon as its last stop is accepted" {
+  set_time_limit(120s)
+  tab = open_game(walks: [first])
+  walk_home(tab)
+  tab.reload()
+  tab.click("Your last walk")
+  expect tab.is_visible("Your eyes, after 2 walks")
+}
+
+test "a walk that's left unfinished isn't saved" {
+  tab = open_game()
+  go(tab, "Borrow a coal")
+  go(tab, "I’ll remember it")
+  go(tab, "That’s the glow")
+  tab.reload()
+  expect tab.is_visible("Borrow a coal") and not tab.is_visible("Your last walk")
+}
+
+test "a new notebook is started only after a yes" {
+  tab = open_game(walks: [first])
+  tab.click("Your last walk")
+  tab.click("Start a new notebook")
+  tab.press("escape")
+  expect tab.is_visible("Your eyes, after 1 walk")
+  tab.click("Start a new notebook")
+  tab.click("Erase")
+  tab.reload()
+  expect tab.is_visible("Borrow a coal") and not tab.is_visible("Your last walk")
+}
+
+test "the doorstep still shows if another tab erases the notebook" {
+  tab = open_game(walks: [first])
+  tab.click("Your last walk")
+  tab.store(:local, "notebook", none)
+  expect rows(tab)[0] == "Dark alley 0 Not met yet" and tab.count(css(".captions li")) == 12
+}
+
+test "a damaged notebook doesn't stop the game" {
+  tab = open_game()
+  tab.store(:local, "notebook", `{"walks":[{"target":50,"stops":[]}]}`)
+  tab.reload()
+  expect not tab.is_visible("Your last walk")
+  go(tab, "Borrow a coal")
+  expect heading(tab) == "Study this glow."
+}
+
+test "if the walk can't be saved, she still sees it, and it still counts for now" {
+  set_time_limit(120s)
+  tab = open_game()
+  tab.set_storage_full(true)
+  walk_home(tab)
+  tab.click("Line them up")
+  expect tab.count(css(".captions li")) == 12 and tab.is_visible("Your eyes, after 1 walk")
+}
