@@ -8,6 +8,7 @@
   --font-heading: "Iowan Old Style", "Palatino Linotype", Palatino, Georgia, "Liberation Serif", serif;
   --radius: 10px;
   --push: #7cc0dd;
+  --forgetting: #b9a6dc;
 }
 
 html, body { background: #101114; }

@@ -2,17 +2,25 @@
 import ../game
 import ../paint/lineup { Exhibit }
 import ../rules/shot { scene_of }
+import ../rules/summary { Summary, summarize }
 import ../rules/walk { Walk }
+import ../rules/wording { signed }
+import ./chart { Chart }
 import ./ember_row { EmberRow }
 import ./notebook { NotebookPage }
+import ./stop_table { StopTable }
 
 pub view Doorstep(walk: Walk) {
+  live summary = summarize(walk)
+
   <div class="doorstep">
     <div class="heading">
-      <h2 tabindex="-1" autofocus>"Your embers"</h2>
+      <h2 tabindex="-1" autofocus>{@summary.headline()}</h2>
       <button class="primary" on.click={game.borrow_coal()}>"Walk again"</button>
     </div>
     <Strip walk={walk}/>
+    <Figures walk={walk} summary={@summary}/>
+    <StopTable walk={walk}/>
     <NotebookPage walks={game.walks}/>
   </div>
 }
@@ -25,7 +33,9 @@ view Strip(walk: Walk) {
 
   <figure>
     <figcaption>
-      <p>"The coal you borrowed, and then the ember as you left it at each stop."</p>
+      <p>
+        "The coal you borrowed, and the ember as you left it at each stop, with its level out of 100."
+      </p>
       <label>
         <input type="checkbox" role="switch" checked={edit @shows_scenery}/>"Put the scenery back"
       </label>
@@ -43,5 +53,36 @@ view Strip(walk: Walk) {
         <li><b>{stop.level}</b>" "<span>{stop.background.short_label}</span></li>
       }
     </ol>
+    <Chart walk={walk}/>
   </figure>
+}
+
+view Figures(walk: Walk, summary: Summary) {
+  <dl class="stats">
+    <div>
+      <dt>"Average miss"</dt>
+      <dd>{summary.typical_miss.to_fixed(1)}</dd>
+      <dd>"Levels from the glow you borrowed"</dd>
+    </div>
+    <div>
+      <dt>"Forgetting, by the door"</dt>
+      <dd>{signed(summary.forgetting)}</dd>
+      <dd>{memory_note(summary.forgetting)}</dd>
+    </div>
+    <div>
+      <dt>"Strongest push"</dt>
+      if summary.strongest is some(index) {
+        <dd>{signed(walk.reading(index).effect)}</dd>
+        <dd>"{walk.stops[index].background.label}, at stop {index + 1}"</dd>
+      } else {
+        <dd>"0"</dd>
+        <dd>"No scenery moved you"</dd>
+      }
+    </div>
+  </dl>
+}
+
+fn memory_note(forgetting: Int) -> Str {
+  if forgetting == 0 { return "You remembered it exactly" }
+  if forgetting > 0 { "You remembered it as brighter" } else { "You remembered it as dimmer" }
 }

@@ -1,6 +1,7 @@
 import test_tabs { BrowserTab, TestColor, css, wait }
 import ../player { go, heading, level_of, level_shown, open_game, set_level }
 import ../rules/coal { Coal }
+import ../rules/samples { walk_of }
 
 with test_tabs
 
@@ -43,4 +44,57 @@ test "the embers line up at the door just as she left them, on one gray strip" {
 
   go(tab, "Walk again")
   expect heading(tab) == "Study this glow."
+}
+
+// Forgetting is +2, −8 and −3 at the plain walls. The misses run from −18 to +20, so the chart has
+// 5 pixels to a level, and the borrowed glow is at y = 126.
+const uneven = walk_of(50, [52, 40, 70, 50, 44, 42, 32, 51, 45, 49, 47])
+
+fn open_doorstep() -> BrowserTab {
+  tab = open_game(walks: [uneven])
+  go(tab, "Your last walk")
+  tab
+}
+
+// Where a bar of the chart begins, and its height.
+fn bar(tab: BrowserTab, stop: Int, kind: Str) -> (F64?, F64?) {
+  target = css(".chart svg:nth-of-type({stop}) rect.{kind}")
+  (tab.attribute(target, "y")?.to_float(), tab.attribute(target, "height")?.to_float())
+}
+
+test "the chart stands each push on the forgetting at that stop" {
+  tab = open_doorstep()
+  expect tab.texts(css(".chart .figure"))
+    == ["+2", "−10", "+22", "+4", "0", "−8", "−11", "+7", "0", "+3", "−3"]
+  expect bar(tab, 3, "forgetting") == (126.0, 10.0) and bar(tab, 3, "push") == (26.0, 110.0)
+  expect bar(tab, 7, "forgetting") == (126.0, 35.0) and bar(tab, 7, "push") == (161.0, 55.0)
+  expect bar(tab, 1, "forgetting") == (116.0, 10.0) and bar(tab, 1, "push") == (116.0, 0.0)
+
+  // Each dot is under its own ember.
+  strip = tab.bounding_box(css("canvas.strip"))
+  dot = tab.bounding_box(css(".chart svg:nth-of-type(3) circle"))
+  expect (dot.x + dot.width / 2.0).is_near(strip.x + 3.5 * 90.0, 0.5)
+  expect tab.texts(css(".captions li"))[3] == "70 Doorway"
+}
+
+test "the figures and the table agree with the walk" {
+  tab = open_doorstep()
+  expect heading(tab) == "The stove catches, with a little coaxing."
+  expect tab.texts(css(".stats > div")) == [
+    "Average miss 6.7 Levels from the glow you borrowed",
+    "Forgetting, by the door −3 You remembered it as dimmer",
+    "Strongest push +22 Lit doorway, at stop 3",
+  ]
+  tab.click("This walk, stop by stop")
+  rows = tab.texts(css(".stops tbody tr"))
+  expect rows.size == 11
+  expect rows[5] == "6 Plain wall 42 −8 −8 0"
+  expect rows[6] == "7 Shadowed tile 32 −18 −7 −11"
+}
+
+test "a perfect walk has a flat chart, and blames nothing" {
+  tab = open_game(walks: [walk_of(44, [44; 11])])
+  tab.click("Your last walk")
+  expect tab.texts(css(".chart .figure")) == List.filled(11, Text("0"))
+  expect tab.is_visible("No scenery moved you") and tab.is_visible("You remembered it exactly")
 }

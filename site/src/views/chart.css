@@ -1,0 +1,36 @@
+.chart { display: block; width: 100%; margin-top: 6px; }
+.chart svg { overflow: visible; }
+
+.borrowed { stroke: #70747d; stroke-dasharray: 3 4; }
+.memory { stroke: var(--forgetting); stroke-width: 2; shape-rendering: crispEdges; }
+rect.forgetting { fill: var(--forgetting); opacity: 0.25; shape-rendering: crispEdges; }
+rect.push { fill: var(--push); }
+circle.left { fill: white; stroke: #101114; stroke-width: 2; }
+
+.axis { fill: var(--muted-foreground); font-size: 0.8rem; }
+.figure { fill: var(--push); font-size: 0.92rem; font-weight: 600; text-anchor: middle; }
+.figure.plain { fill: var(--forgetting); }
+
+.legend {
+  display: flex;
+  flex-wrap: wrap;
+  justify-content: center;
+  gap: 4px 26px;
+  margin: 6px 0 0;
+  padding: 0;
+  color: var(--muted-foreground);
+  font-size: 0.88rem;
+  list-style: none;
+}
+
+.legend li { display: flex; align-items: center; gap: 8px; margin: 0; }
+i { width: 12px; height: 12px; border-radius: 2px; }
+i.forgetting { background: var(--forgetting); }
+i.push { background: var(--push); }
+i.left { background: white; border-radius: 50%; scale: 0.75; }
+
+@media (max-width: 860px) {
+  tspan { display: none; }
+  .figure { font-size: 0.78rem; }
+  .legend { justify-content: start; }
+}
