@@ -7,11 +7,10 @@
   color-scheme: dark;
   --font-heading: "Iowan Old Style", "Palatino Linotype", Palatino, Georgia, "Liberation Serif", serif;
   --radius: 10px;
+  --background: #101114;
   --push: #7cc0dd;
   --forgetting: #b9a6dc;
 }
-
-html, body { background: #101114; }
 
 main {
   max-width: 1120px;
@@ -19,17 +18,22 @@ main {
   padding: 0 20px 20px;
 }
 
-main > header {
+main > header, section > header {
   display: flex;
+  flex-wrap: wrap;
   align-items: center;
   justify-content: space-between;
-  gap: 12px;
-  min-height: 60px;
+  gap: 4px 12px;
 }
+
+main > header { min-height: 60px; }
 
 h1 { font-size: 1.4rem; }
 h1, h2, h3 { font-family: var(--font-heading); font-weight: 500; letter-spacing: 0; }
 h3 { font-size: 1.4rem; }
+h1, h2, h3, p { margin: 0; }
+
+section { display: grid; grid-template-columns: minmax(0, 1fr); gap: 10px; margin-top: 18px; }
 section > p { color: var(--muted-foreground); font-size: 0.95rem; }
 
 canvas {

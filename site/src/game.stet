@@ -59,9 +59,7 @@ pub fn give_up() {
   @outing = none
 }
 
-pub fn show_last_walk() {
-  @lined_up = @walks.last()
-}
+pub fn show_last_walk() { @lined_up = @walks.last() }
 
 pub fn erase_notebook() {
   @notebook.set(Notebook())

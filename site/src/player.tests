@@ -8,7 +8,10 @@ import ./rules/walk { Walk }
 // `walks` are those that she has already finished.
 pub fn open_game(walks: List<Walk> = []) -> BrowserTab {
   tab = open_blank_tab()
-  if not walks.is_empty() { tab.store(:local, "notebook", "\{\"walks\":{json.encode(walks)}}") }
+  if not walks.is_empty() {
+    tab.store(:local, "notebook", "\{\"walks\":{json.encode(walks)}}")
+  }
+
   tab.visit("/")
   tab.set_frame_rate(10)
   tab

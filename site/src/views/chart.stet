@@ -19,14 +19,21 @@ fn Scale.of(readings: [Reading]) -> Scale {
   Scale { top: highest + slack, bottom: lowest - slack }
 }
 
-fn Scale.y(self, miss: Int) -> F64 { margin + plot_height * F64(@top - miss) / F64(@top - @bottom) }
+fn Scale.y(self, miss: Int) -> F64 {
+  margin + plot_height * F64(@top - miss) / F64(@top - @bottom)
+}
 
 pub view Chart(walk: Walk) {
   live readings = walk.readings()
   live scale = Scale.of(@readings)
   live column_width = 100.0 / F64(@readings.size + 1)
 
-  <svg class="chart" height={plot_height + 2.0 * margin} role="img" aria-label="Each miss, split into forgetting and the scenery’s push. The table of stops has the same figures.">
+  <svg
+    class="chart"
+    height={plot_height + 2.0 * margin}
+    role="img"
+    aria-label="Each miss, split into forgetting and the scenery’s push. The table of stops has the same figures."
+  >
     <line class="borrowed" x1="0" x2="100%" y1={@scale.y(0)} y2={@scale.y(0)}/>
     <text class="axis" x="0" y={@scale.y(0) - 9.0}>"↑"<tspan>" brighter"</tspan></text>
     <text class="axis" x="0" y={@scale.y(0) + 18.0}>"↓"<tspan>" dimmer"</tspan></text>
@@ -46,11 +53,17 @@ pub view Chart(walk: Walk) {
 view Column(reading: Reading, scale: Scale, is_plain: Bool) {
   (zero, drift, miss) = (scale.y(0), scale.y(reading.drift), scale.y(reading.miss))
   figure = if is_plain { reading.drift } else { reading.effect }
+
   <rect class="forgetting" width="100%" y={min(zero, drift)} height={(drift - zero).abs()}/>
   <line class="memory" x1="0" x2="100%" y1={drift} y2={drift}/>
   <rect class="push" x="34%" width="32%" y={min(drift, miss)} height={(miss - drift).abs()}/>
   <circle class="left" cx="50%" cy={miss} r="5"/>
-  <text class="figure" class.plain={is_plain} x="50%" y={if figure < 0 { miss + 21.0 } else { miss - 11.0 }}>
+  <text
+    class="figure"
+    class.plain={is_plain}
+    x="50%"
+    y={if figure < 0 { miss + 21.0 } else { miss - 11.0 }}
+  >
     {signed(figure)}
   </text>
 }

@@ -6,6 +6,7 @@ import ../rules/summary { Summary, summarize }
 import ../rules/walk { Walk }
 import ../rules/wording { signed }
 import ./chart { Chart }
+import ./close_look { CloseLook }
 import ./ember_row { EmberRow }
 import ./notebook { NotebookPage }
 import ./stop_table { StopTable }
@@ -21,6 +22,8 @@ pub view Doorstep(walk: Walk) {
     <Strip walk={walk}/>
     <Figures walk={walk} summary={@summary}/>
     <StopTable walk={walk}/>
+    // If no scenery pushed her, this begins with the first that she met.
+    <CloseLook walk={walk} first={@summary.strongest else 1}/>
     <NotebookPage walks={game.walks}/>
   </div>
 }

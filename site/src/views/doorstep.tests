@@ -98,3 +98,26 @@ test "a perfect walk has a flat chart, and blames nothing" {
   expect tab.texts(css(".chart .figure")) == List.filled(11, Text("0"))
   expect tab.is_visible("No scenery moved you") and tab.is_visible("You remembered it exactly")
 }
+
+fn triptych_levels(tab: BrowserTab) -> List<Int> {
+  wait(200ms)
+  [180.0, 540.0, 900.0].map(x => level_of(tab.color_at(css(".triptych"), x, 145.0), Coal(86.0)))
+}
+
+test "the second look begins at the strongest push, and shows the same ember twice" {
+  tab = open_doorstep()
+  expect triptych_levels(tab) == [50, 70, 70]
+  expect tab.color_at(css(".triptych"), 595.0, 145.0).g == 76
+  expect tab.color_at(css(".triptych"), 955.0, 145.0).g > 230
+  expect tab.has_text(
+    css(".close-look"),
+    "You left it 22 levels brighter than forgetting explains.",
+  )
+
+  tab.type("Stop to look at", "Stop 2: Dark alley")
+  expect triptych_levels(tab) == [50, 40, 40]
+  expect tab.color_at(css(".triptych"), 955.0, 145.0).g < 20
+  expect tab.has_text(css(".close-look"), "You left it 10 levels dimmer than forgetting explains.")
+  expect tab.texts(css(".close-look li"))
+    == ["The coal you borrowed: 50", "The ember you left: 40", "The very same pixels: 40"]
+}

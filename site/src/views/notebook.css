@@ -1,10 +1,10 @@
-.notebook { display: grid; grid-template-columns: minmax(0, 1fr); gap: 10px; }
-header { display: flex; flex-wrap: wrap; align-items: center; justify-content: space-between; gap: 8px; }
-
 .interval { display: block; width: 100%; min-width: 220px; height: 24px; overflow: visible; }
 .zero { stroke: #62666f; }
 .margin { stroke: var(--push); stroke-width: 6; stroke-linecap: round; opacity: 0.4; }
 circle { fill: var(--push); }
+
+/* The fourth column is the plot, which a phone has no room for. */
+.notebook :global(th:nth-child(4)) { text-align: center; }
 
 @media (max-width: 760px) {
   .notebook :global(:is(th, td):nth-child(4)) { display: none; }

@@ -6,7 +6,7 @@ import ../game
 import ../rules/background { Background, kinds }
 import ../rules/evidence { Estimate, Evidence, Verdict, gather, least_certain }
 import ../rules/walk { Walk }
-import ../rules/wording { signed_mean }
+import ../rules/wording { either, signed_mean }
 
 data Row { background: Text, stops: Int, mean: F64?, margin: F64?, verdict: Text }
 Row is fields.Fields
@@ -15,13 +15,7 @@ const columns = [
   data_table.column("background", "Background"),
   data_table.column("stops", "Stops"),
   data_table.column("mean", "Average push"),
-  data_table.column(
-    "plot",
-    "Left dimmer ↔ left brighter",
-    sortable: false,
-    cell_class: "wide-only",
-    has_data: false,
-  ),
+  data_table.column("plot", "Left dimmer ↔ left brighter", sortable: false, has_data: false),
   data_table.column("verdict", "To your eyes", cell_class: "wrap"),
 ]
 
@@ -44,7 +38,7 @@ fn row_for(evidence: Evidence) -> Row {
 }
 
 fn coming_next(candidates: [Background]) -> Text {
-  names = candidates.map(kind => "the {kind.label.lower_ascii()}").join(" or ")
+  names = either(candidates.map(kind => "the {kind.label.lower_ascii()}"))
   "Your next walk’s first scenery will be {names}, whose effect on you is least certain."
 }
 
