@@ -29,7 +29,7 @@ view Page() {
   fn press(event: KeyEvent) {
     // If Enter is held down, it mustn't accept one stop after another.
     if event.key == "Enter" and event.repeat { event.prevent_default() }
-    if game.can_tend and @listener.press(event, controls.commands) is some(tending) {
+    if game.outing is not none and @listener.press(event, controls.commands) is some(tending) {
       game.tend(tending)
     }
   }

@@ -1,5 +1,6 @@
 import test_tabs { TestColor, css, wait }
 import ./player { go, heading, level_shown, open_at_first_stop, open_game, street_color }
+import ./rules/samples { walk_of }
 
 with test_tabs
 
@@ -110,4 +111,29 @@ test "starting over asks first" {
   tab.click("Start over")
   tab.click("Give it back")
   expect tab.is_visible("Borrow a coal")
+}
+
+test "on a phone, everything fits and a tap is one level" {
+  tab = open_game(walks: [walk_of(50, [52, 40, 70, 50, 44, 42, 32, 51, 41, 69, 47])])
+  tab.resize(360, 740, pixel_ratio: 3.0)
+  tab.click("Your last walk")
+  expect not tab.overflows_horizontally(css("html"))
+  table = tab.bounding_box(css(".notebook table"))
+  expect table.x + table.width <= 360.0
+
+  go(tab, "Walk again")
+  go(tab, "I’ll remember it")
+  button = tab.bounding_box("That’s the glow")
+  expect tab.bounding_box(css("canvas.street")).y >= 0.0 and button.y + button.height <= 740.0
+  tab.resize(1280, 800)
+  start = level_shown(tab)
+  tab.tap("Fan")
+  expect level_shown(tab) == start + 1
+}
+
+test "pressing things at random breaks nothing" {
+  set_time_limit(180s)
+  tab = open_game(walks: [walk_of(50, [50; 11])])
+  tab.set_frame_rate(2)
+  tab.run_random_steps(60)
 }

@@ -11,8 +11,8 @@ const outline: List<(F64, F64)> = [
 ]
 
 const facet_centers: List<(F64, F64)> = [
-  (-0.45, -0.72), (0.42, -0.66), (-0.75, -0.12), (0.02, -0.14), (0.8, -0.05),
-  (-0.42, 0.42), (0.42, 0.45), (-0.05, 0.95),
+  (-0.3, -0.66), (0.62, -0.7), (0.3, -0.36), (-0.86, -0.2), (-0.22, 0.02), (0.78, 0.0),
+  (0.28, 0.26), (-0.7, 0.5), (-0.12, 0.56), (0.6, 0.72), (-0.2, 0.98),
 ]
 
 // `grains` has the pixels of its box, row by row, with none for those outside the coal.
@@ -68,8 +68,10 @@ fn grain_at(x: F64, y: F64) -> Grain? {
   if not is_inside(x, y) { return none }
   (facet, to_crack) = nearest_facet(x + 0.04 * (y * 11.0).sin(), y + 0.03 * (x * 8.0).sin())
   core = max(1.0 - 0.75 * (x * x + y * y), 0.0)
-  crack = (-to_crack * 13.0).exp()
-  heat = 6.0 + F64(facet * 5 % 13) + 26.0 * core + crack * (16.0 + 18.0 * core)
+  crack = (-to_crack * 11.0).exp()
+  mottle = (19.0 * x + 3.0 * (13.0 * y).sin()).sin() * (27.0 * y + 3.0 * (11.0 * x).sin()).sin()
+  crust = 5.0 + F64(facet * 5 % 13) + 23.0 * core + 3.5 * mottle
+  heat = crust + crack * (12.0 + 26.0 * core)
   heat.to_int_clamped(0, hottest_grain)
 }
 

@@ -1,4 +1,4 @@
-.chart { display: block; width: 100%; margin-top: 6px; }
+.chart { display: block; width: 100%; margin-top: 12px; }
 .chart svg { overflow: visible; }
 
 .borrowed { stroke: #70747d; stroke-dasharray: 3 4; }

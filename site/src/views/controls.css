@@ -13,7 +13,8 @@
 .buttons { display: flex; flex: none; gap: 10px; }
 .buttons button { min-height: 54px; padding-inline: 20px; font-size: 1rem; }
 .tend { min-width: 136px; user-select: none; -webkit-user-select: none; touch-action: none; }
-.keys { opacity: 0.75; }
+.keys :global(kbd) { font-family: system-ui, sans-serif; font-size: 0.85rem; }
+.tend .keys :global(kbd kbd) { border-color: #70747d; color: inherit; }
 
 @media (hover: none), (max-width: 640px) {
   .keys { display: none; }

@@ -14,9 +14,15 @@ Row is fields.Fields
 const columns = [
   data_table.column("background", "Background"),
   data_table.column("stops", "Stops"),
-  data_table.column("mean", "Average push"),
-  data_table.column("plot", "Left dimmer ↔ left brighter", sortable: false, has_data: false),
-  data_table.column("verdict", "To your eyes", cell_class: "wrap"),
+  data_table.column("mean", "Push", cell_class: "card-top"),
+  data_table.column(
+    "plot",
+    "Left dimmer ↔ left brighter",
+    sortable: false,
+    cell_class: "wide-only",
+    has_data: false,
+  ),
+  data_table.column("verdict", "To your eyes"),
 ]
 
 table verdict_text(verdict: Verdict) -> Str {
@@ -67,9 +73,9 @@ pub view NotebookPage(walks: List<Walk>) {
       <button class="ghost small" on.click={ask_to_erase()}>"Start a new notebook"</button>
     </header>
     <p>
-      "Each push is in levels, with forgetting taken out. The ± is a rough margin of doubt, which narrows as your stops agree."
+      "Each push is an average in levels, with forgetting taken out. The ± is a rough margin of doubt, which narrows as your stops agree."
     </p>
-    <data_table.Table table={@table} label="The effect of each background" cards={false}>
+    <data_table.Table table={@table} label="The effect of each background">
       view cell(row, field) {
         match (field, row.mean, row.margin) {
           ("mean", some(mean), some(margin)) => "{signed_mean(mean)} ± {margin.to_fixed(1)}"

@@ -9,7 +9,7 @@ fn tones_around(tab: BrowserTab) -> List<Int> {
   [street_color(tab, 0.0, 47.0).g, street_color(tab, -56.0, 0.0).g, street_color(tab, 56.0, 0.0).g]
 }
 
-// Compares a row and a column of pixels through the ember, edge to edge, with the coal's own.
+// Compares some of the ember's pixels, including those on its very edge, with the coal's own.
 fn expect_untinted(tab: BrowserTab) {
   level = level_shown(tab)
   coal = Coal(80.0)
@@ -68,5 +68,20 @@ test "neither the fade, the smoke nor the passing street tints the ember" {
   expect_untinted(tab)
   tab.click("That’s the glow")
   wait(800ms)
+  expect_untinted(tab)
+}
+
+test "with reduced motion the street doesn't slide, and she still gets to the next stop" {
+  tab = open_at_first_stop()
+  tab.set_reduced_motion(true)
+  tab.click("That’s the glow")
+  wait(900ms)
+
+  // Every background is the same on both sides of the ember, unless it's on its way past.
+  halfway = tones_around(tab)
+  wait(2s)
+  arrived = tones_around(tab)
+  expect heading(tab).starts_with("Stop 2 of 11")
+  expect halfway[1] == halfway[2] and min(17, arrived[1]) <= halfway[1] <= max(17, arrived[1])
   expect_untinted(tab)
 }
