@@ -61,6 +61,12 @@ pub fn least_certain(walks: [Walk]) -> List<Background> {
   kinds.filter(kind => gather(walks, kind).uncertainty() == most)
 }
 
+// However wildly she has done elsewhere, no kind is passed over while she has never met it.
+pub proof fn untried_kinds_come_first(walks: [Walk], untried: Background) {
+  require untried != :plain and walks.sum(walk => visits(walk, untried)) == 0
+  claim every chosen in least_certain(walks) { walks.sum(walk => visits(walk, chosen)) == 0 }
+}
+
 // `margin` is two standard errors, so the true effect is probably within that of `mean`.
 pub data Estimate { mean: F64, margin: F64 }
 

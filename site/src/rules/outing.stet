@@ -63,6 +63,7 @@ pub fn Outing.move_on(edit self, earlier: List<Walk>, luck: Luck) {
 
   claim @place is not :lender
   claim if @place is :stop(here) { here.level == @walk.target + luck.gust }
+  claim if @place is :stop(here) { 8 <= (here.level - @walk.target).abs() <= 24 }
   claim if @place is :stop(here) and here.background != :plain {
     every other in kinds {
       gather(earlier + [@walk], other).uncertainty()

@@ -21,16 +21,19 @@ test "the embers line up at the door just as she left them, on one gray strip" {
   go(tab, "Borrow a coal")
   var levels: List<Int> = [level_shown(tab)]
   go(tab, "I’ll remember it")
-  var plain_stops = List<Int>()
+  var plain_stops = List<Int>(), gusts = List<Int>()
   for number in 1..=11 {
     if heading(tab).ends_with("Plain wall") { plain_stops.push(number) }
-    level = level_shown(tab) + number % 3 - 1
+    disturbed = level_shown(tab)
+    gusts.push(disturbed - levels[0])
+    level = disturbed + number % 3 - 1
     set_level(tab, level)
     levels.push(level)
     go(tab, "That’s the glow")
   }
 
   expect plain_stops == [1, 6, 11] and heading(tab) == "You’re home."
+  expect gusts.any(gust => gust < 0) and gusts.any(gust => gust > 0)
   go(tab, "Line them up")
   expect strip_levels(tab) == levels
   expect tab.texts(css(".captions b")) == levels.map(level => "{level}")
