@@ -20,15 +20,22 @@ action ask_to_give_up() {
     decline: "Keep walking",
   ) {
     game.give_up()
+  } else {
+    Window.focus("move-on")
   }
+}
+
+// Enter presses the main button, which usually has the focus, and does the same when nothing has
+// it. If it's held down, it mustn't accept one stop after another.
+fn press_enter(event: KeyEvent) {
+  if event.repeat { event.prevent_default() } else if event.target_is_self { game.move_on() }
 }
 
 view Page() {
   var listener = shortcuts.Listener()
 
   fn press(event: KeyEvent) {
-    // If Enter is held down, it mustn't accept one stop after another.
-    if event.key == "Enter" and event.repeat { event.prevent_default() }
+    if event.key == "Enter" { press_enter(event) }
     if game.outing is not none and @listener.press(event, controls.commands) is some(tending) {
       game.tend(tending)
     }

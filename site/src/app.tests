@@ -137,3 +137,23 @@ test "pressing things at random breaks nothing" {
   tab.set_frame_rate(2)
   tab.run_random_steps(60)
 }
+
+test "Enter still accepts the glow after a click on the picture, or a question that's declined" {
+  tab = open_at_first_stop()
+  tab.click(css("canvas.street"))
+  tab.press("enter")
+  wait(2s)
+  expect heading(tab).starts_with("Stop 2 of 11")
+  tab.click("Start over")
+  tab.click("Keep walking")
+  tab.press("enter")
+  wait(2s)
+  expect heading(tab).starts_with("Stop 3 of 11")
+}
+
+test "Enter on the Fan button fans, and doesn't accept the glow" {
+  tab = open_at_first_stop()
+  start = level_shown(tab)
+  tab.press_in("Fan", "enter")
+  expect heading(tab).starts_with("Stop 1 of 11") and level_shown(tab) == start + 1
+}

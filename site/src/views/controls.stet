@@ -42,6 +42,7 @@ pub view Controls(outing: Outing) {
         <TendButton tending={:fan}/>
       }
       <button
+        id="move-on"
         class="primary"
         disabled={game.is_walking}
         autofocus={not game.is_walking}
