@@ -7,9 +7,6 @@
   color-scheme: dark;
   --font-heading: "Iowan Old Style", "Palatino Linotype", Palatino, Georgia, "Liberation Serif", serif;
   --radius: 10px;
-  --background: #101114;
-  --foreground: #f0f0f2;
-  --muted-foreground: #a4a7ae;
   --push: #7cc0dd;
   --forgetting: #b9a6dc;
 }

@@ -5,7 +5,7 @@
 .memory { stroke: var(--forgetting); stroke-width: 2; shape-rendering: crispEdges; }
 rect.forgetting { fill: var(--forgetting); opacity: 0.25; shape-rendering: crispEdges; }
 rect.push { fill: var(--push); }
-circle.left { fill: white; stroke: #101114; stroke-width: 2; }
+circle.left { fill: white; stroke: var(--background); stroke-width: 2; }
 
 .axis { fill: var(--muted-foreground); font-size: 0.8rem; }
 .figure { fill: var(--push); font-size: 0.92rem; font-weight: 600; text-anchor: middle; }
