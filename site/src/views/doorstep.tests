@@ -73,7 +73,9 @@ test "the chart stands each push on the forgetting at that stop" {
   expect bar(tab, 7, "forgetting") == (126.0, 35.0) and bar(tab, 7, "push") == (161.0, 55.0)
   expect bar(tab, 1, "forgetting") == (116.0, 10.0) and bar(tab, 1, "push") == (116.0, 0.0)
 
-  // Each dot is under its own ember.
+  // Each dot is at the height of its miss, and under its own ember.
+  expect tab.attribute(css(".chart svg:nth-of-type(3) circle"), "cy")?.to_float() == 26.0
+  expect tab.attribute(css(".chart svg:nth-of-type(7) .memory"), "y1")?.to_float() == 161.0
   strip = tab.bounding_box(css("canvas.strip"))
   dot = tab.bounding_box(css(".chart svg:nth-of-type(3) circle"))
   expect (dot.x + dot.width / 2.0).is_near(strip.x + 3.5 * 90.0, 0.5)

@@ -32,6 +32,7 @@ test "the notebook has each background's push, and the next walk goes where it s
   // The widest interval reaches 15 levels, which is drawn 47% from the middle.
   expect tab.attribute(css(".notebook tr:first-child circle"), "cx") == "24.9%"
   expect tab.attribute(css(".notebook tr:nth-child(4) .margin"), "x2") == "97.0%"
+  expect tab.attribute(css(".notebook tr:nth-child(4) .margin"), "x1") == "34.3%"
   expect tab.has_text(css(".next"), "will be the lit doorway, whose")
 
   go(tab, "Walk again")
