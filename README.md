@@ -23,7 +23,7 @@ This is a game, and not a calibrated experiment. Levels aren't equal steps of li
 | Rule | Proved | Only tested |
 |-|-|-|
 | The brightness is a whole-number level | A level is a whole number from 0 to 100. Fanning or shading moves it by one, up to those limits, and only at a stop. A higher level gives each spot of the coal a different color, with no channel darker. | That clicks, keys and long presses do this, and stop when they're interrupted. |
-| Scenery never tints the ember | Each pixel of the coal's image is either wholly clear, or wholly opaque in the color for its level. That code is told nothing of the scenery. | That the image reaches the canvas unchanged. Tests read sample pixels, edges included, on every background, while walking and at the door. |
+| Scenery never tints the ember | Each pixel of the coal's image is either wholly clear, or wholly opaque in the color for its level. That code is told nothing of the scenery. | That the image reaches the canvas unchanged. Tests read sample pixels, edges included, on every background and while walking, and each ember's middle pixel at the door. |
 | The ember is disturbed at each stop | It starts 8 to 24 levels from the borrowed glow. The borrowed glow never changes during a walk, and the level that you leave is the one that's recorded. | That the weather goes both ways. |
 | Every walk has plain stops | Stops 1, 6 and 11 of a finished walk are plain, and no others are. | That they're painted in the gray of the first wall. |
 | Surroundings push in different directions | The tone that's chosen to go behind the ember is no lighter than the plain wall for three kinds, and no darker for the other three. Each kind has a tone that differs from the wall's by at least 40 out of 255. | That those tones are painted. |

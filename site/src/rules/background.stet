@@ -22,6 +22,8 @@ pub const kinds: List<Background> = [
 ]
 
 claim every background: Background { kinds.has(background) == (background != :plain) }
+claim kinds.count(kind => kind.seems == :brighter) == 3
+claim kinds.count(kind => kind.seems == :dimmer) == 3
 
 // What a stop's scenery is generated from.
 pub const seed_count = 1_000_000

@@ -71,6 +71,7 @@ fn Walk.drift(self, index: Size) -> Int {
 
 pub proof fn every_walk_has_three_plain_stops(walk: Walk) {
   require walk.is_home()
+  claim walk.stops.size == 11
   claim every index, stop in walk.stops { (stop.background == :plain) == (index is 0 | 5 | 10) }
 }
 
