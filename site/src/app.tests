@@ -62,6 +62,20 @@ test "a long press ends if the pointer slides off, or the touch is interrupted" 
   expect level_shown(tab) == start - 2
 }
 
+// The button is let go in the other window, so this one never hears of it.
+test "a long press ends if the window loses the focus" {
+  tab = open_at_first_stop()
+  start = level_shown(tab)
+  tab.hover("Fan")
+  tab.pointer_down()
+  wait(380ms)
+  tab.hide()
+  wait(1s)
+  tab.show()
+  wait(1s)
+  expect level_shown(tab) == start + 1
+}
+
 test "a press that's still held when she walks on doesn't reach the next stop" {
   tab = open_at_first_stop()
   tab.hover("Fan")
