@@ -2,9 +2,9 @@
 
 A short game about how badly eyes measure light. You borrow a glowing coal and study it against a plain wall. On the rainy walk home it's disturbed at each of 11 stops, and you fan or shade it back to the glow that you remember, while alleys, doorways, awnings and tiled walls try to fool you. At the door all your embers line up on one gray strip, and each miss is split into plain forgetting and the scenery's push.
 
-    stet run --watch    # serves it at http://127.0.0.1:8080
-    stet test           # runs the tests, which need Chromium
-    stet prove          # proves the claims
+    stet run --watch      # serves it at http://127.0.0.1:8080
+    stet test --scripts   # runs the tests, which need Chromium
+    stet prove            # proves the claims
 
 Press **Shade** (← or ↓) and **Fan** (→ or ↑), or hold one to go faster. **Enter** accepts the glow. A walk takes about two minutes, and is best with the screen's automatic brightness turned off.
 
@@ -36,5 +36,6 @@ It's also proved that the notebook holds only finished walks, and that the page 
 - site/src/rules/ has the rules and their claims, with no vars or views.
 - site/src/game.stet has the state, and app.stet the page's frame.
 - site/src/paint/ paints on the canvas, and site/src/views/ has the markup.
+- site/src/screen/ has the tests that read screenshots. They start a small PNG decoder, so without `--scripts` they don't run, and `stet test` calls its result inconclusive.
 
 It uses Stet's look, icons, dialog, shortcuts and data table. It has no slider, on purpose, since a thumb's position would give the level away. The stop for "A second look" is picked by a plain select, because eight tabs wouldn't fit a phone, and its options need none of the markup that widgets/menus adds.

@@ -1,0 +1,72 @@
+import test_tabs { BrowserTab, css, wait }
+import ../player { go, open_game }
+import ../rules/coal { Coal }
+import ../rules/glow { Level }
+import ../rules/samples { walk_of }
+import ./camera { Device, Photo, Screenshots, photograph, use_device, wall_gray }
+
+with test_tabs, Screenshots = process("read_screenshot.mjs")
+
+// She meets every background, and leaves the ember at both of its limits.
+const left_at: List<Level> = [52, 0, 100, 31, 77, 42, 12, 90, 45, 63, 47]
+
+fn open_doorstep(device: Device) -> BrowserTab {
+  tab = open_game(walks: [walk_of(50, left_at)])
+  use_device(tab, device)
+  go(tab, "Your last walk")
+  tab
+}
+
+// The levels of a row of embers, each of which has `span` units of the street around it.
+fn levels_in(photo: Photo, count: Int, span: F64) -> List<Int> {
+  cell = F64(photo.width) / F64(count)
+  coal = coal_in(photo, count, span)
+  List.filled_by(count, place => photo.ember_level(coal, cell * (F64(place) + 0.5)))
+}
+
+fn coal_in(photo: Photo, count: Int, span: F64) -> Coal {
+  Coal(86.0 * (min(F64(photo.width) / F64(count), F64(photo.height)) / span))
+}
+
+// How many pixels aren't the wall's gray, leaving out the strip's rounded corners and its rim.
+fn count_not_gray(photo: Photo, device: Device) -> Int {
+  corner = (10.0 * device.pixel_ratio).ceil().to_int_clamped(1, 100)
+  var count = 0
+  for y in 1..photo.height - 1 {
+    inset = if corner <= y < photo.height - corner { 1 } else { corner }
+    for x in inset..photo.width - inset {
+      if photo.color(x, y) != wall_gray { count += 1 }
+    }
+  }
+
+  count
+}
+
+test "the strip shows every pixel of every ember, and nothing else but gray" {
+  set_time_limit(300s)
+  device = each(Device.all)
+  tab = open_doorstep(device)
+  strip = photograph(tab, device, "strip")
+  expect levels_in(strip, 12, 140.0) == [50] + left_at
+  expect count_not_gray(strip, device)
+    == 12 * coal_in(strip, 12, 140.0).grains.count(spot => spot is not none)
+
+  // The scenery is partly back, and then wholly.
+  tab.click("Put the scenery back")
+  for _ in 0..2 {
+    wait(500ms)
+    expect levels_in(photograph(tab, device, "strip"), 12, 140.0) == [50] + left_at
+  }
+}
+
+test "the second look shows the very same pixels in and out of the scenery" {
+  set_time_limit(300s)
+  device = each(Device.all)
+  tab = open_doorstep(device)
+  for (stop, level) in [("Stop 3: Lit doorway", 100), ("Stop 7: Shadowed tile", 12)] {
+    tab.type("Stop to look at", stop)
+    tab.hover(css("canvas.triptych"))  // This scrolls to it.
+    wait(100ms)
+    expect levels_in(photograph(tab, device, "triptych"), 3, 290.0) == [50, level, level]
+  }
+}
