@@ -4,7 +4,7 @@ import ./rules/background { seed_count }
 import ./rules/glow { Tending }
 import ./rules/notebook { Notebook }
 import ./rules/outing { Luck, Outing, strongest_gust, weakest_gust }
-import ./rules/walk { Walk, brightest_target, dimmest_target }
+import ./rules/walk { Target, Walk, brightest_target, dimmest_target }
 
 const walking_time = 1800ms
 const gesture_time = 250ms
@@ -29,7 +29,7 @@ pub live can_tend = @outing?.place is some(:stop(_)) and not @is_walking
 pub fn borrow_coal() {
   if @is_walking { return }
   @lined_up = none
-  @outing = Outing(dimmest_target + Random.below(brightest_target - dimmest_target + 1))
+  @outing = Outing(roll_target())
   walk()
 }
 
@@ -87,6 +87,10 @@ action gesture() {
 }
 
 pub fn is_seen_to(tending: Tending) -> Bool { gesture.running and @last_tending == tending }
+
+fn roll_target() -> Target {
+  dimmest_target + Random.below(brightest_target - dimmest_target + 1)
+}
 
 fn roll() -> Luck {
   strength = weakest_gust + Random.below(strongest_gust - weakest_gust + 1)

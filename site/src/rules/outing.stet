@@ -25,7 +25,11 @@ pub type Outing { pub readonly walk: Walk, pub readonly place: Place }
     (here.background == :plain) == is_plain_stop(@walk.stops.size)
   }
 
-pub fn Outing.new(target: Target) -> Outing { Outing { walk: Walk(target), place: :lender } }
+pub fn Outing.new(target: Target) -> Outing {
+  claim result.walk.target == target and result.place is :lender
+
+  Outing { walk: Walk(target), place: :lender }
+}
 
 // The level that the ember is shown at.
 pub fn Outing.level(self) -> Level {
@@ -62,7 +66,10 @@ pub fn Outing.move_on(edit self, earlier: List<Walk>, luck: Luck) {
   }
 
   claim @place is not :lender
-  claim if @place is :stop(here) { here.level == @walk.target + luck.gust }
+  claim if @place is :stop(here) {
+    here.level == @walk.target + luck.gust and here.seed == luck.seed
+  }
+
   claim if @place is :stop(here) { 8 <= (here.level - @walk.target).abs() <= 24 }
   claim if @place is :stop(here) and here.background != :plain {
     every other in kinds {

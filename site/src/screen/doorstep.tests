@@ -1,8 +1,10 @@
 import test_tabs { BrowserTab, css, wait }
 import ../player { go, open_game }
+import ../rules/background { Background, kinds, surround }
 import ../rules/coal { Coal }
 import ../rules/glow { Level }
 import ../rules/samples { walk_of }
+import ../rules/walk { Stop, Walk, is_plain_stop }
 import ./camera { Device, Photo, Screenshots, photograph, use_device, wall_gray }
 
 with test_tabs, Screenshots = process("read_screenshot.mjs")
@@ -69,4 +71,31 @@ test "the second look shows the very same pixels in and out of the scenery" {
     wait(100ms)
     expect levels_in(photograph(tab, device, "triptych"), 3, 290.0) == [50, level, level]
   }
+}
+
+// All its scenery is of one kind, and has the seed 5, except that the third stop has `odd_seed`.
+fn walk_past(kind: Background, odd_seed: Int) -> Walk {
+  var walk = Walk(50)
+  for index in 0..11 {
+    background = if is_plain_stop(index) { Background.plain } else { kind }
+    walk.leave(Stop { background, seed: if index == 2 { odd_seed } else { 5 }, level: 50 })
+  }
+
+  walk
+}
+
+test "each kind of scenery is generated from its stop's seed, and from nothing else" {
+  set_time_limit(300s)
+  kind = each(kinds)
+  expect surround(kind, 197) == surround(kind, 5)  // So a difference isn't just one of tone.
+  tab = open_game(walks: [walk_past(kind, 197)])
+  tab.click("Your last walk")
+  pictures = [2, 3, 4].map(number => {
+    tab.type("Stop to look at", "Stop {number}: {kind.label}")
+    tab.hover(css("canvas.triptych"))
+    wait(100ms)
+    photograph(tab, :monitor, "triptych").pixels
+  })
+
+  expect [pictures[1] == pictures[0], pictures[2] == pictures[0]] == [false, true]
 }
