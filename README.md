@@ -11,7 +11,7 @@ Press **Shade** (← or ↓) and **Fan** (→ or ↑), or hold one to go faster.
 It's written in Stet, whose pages are experimental. It has been tried only in Chromium.
 
 ## How it measures
-- **Forgetting** is your miss at the plain walls, which are stops 1, 6 and 11. Between two of them it's taken to change evenly, and is rounded to a whole level.
+- **Forgetting** is your miss at the plain walls, which are stops 1, 6 and 11. Between two of them it's taken to change evenly, and is rounded to a whole level. On the walk that you're on, it's taken to have stayed as it was at your latest plain wall, until you've left the next. That stand-in only steers the choice of background, and is never shown or saved.
 - **A background's push** is your miss there, less the forgetting. It's negative if you left the ember dimmer, which means that the scenery made it look brighter.
 - **Uncertainty** is the variance of a kind's average push, over all your finished walks and the one that you're on. An assumed scatter of 5 levels counts as one extra stop, so a lucky pair doesn't settle it. A kind that you've never met is the least certain of all, and chance breaks a tie. The same kind can come twice running.
 - **The ±** is two standard errors. It's rough, since stops that share a plain wall also share its error. The page says which way a kind fools you once it has two stops and the push is beyond the ±.

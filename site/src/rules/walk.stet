@@ -53,6 +53,9 @@ pub fn Walk.reading(self, index: Size) -> Reading {
 }
 
 pub fn Walk.readings(self) -> List<Reading> {
+  claim result.size == @stops.size
+  claim every index, reading in result { reading == @reading(index) }
+
   List.filled_by(@stops.size, index => @reading(index))
 }
 
@@ -75,14 +78,44 @@ pub proof fn every_walk_has_three_plain_stops(walk: Walk) {
   claim every index, stop in walk.stops { (stop.background == :plain) == (index is 0 | 5 | 10) }
 }
 
-// Forgetting is the whole number that's nearest to the straight line between two plain stops.
+// Forgetting is the whole number that's nearest to the straight line between two plain stops, as
+// soon as she has left both.
 pub proof fn drift_follows_the_plain_stops(walk: Walk, index: Size, before: Size) {
-  require walk.is_home() and before is 0 | 5 and before <= index <= before + 5
+  require before is 0 | 5 and before <= index <= before + 5 < walk.stops.size
 
   spec from = walk.stops[before].level - walk.target
   spec to = walk.stops[before + 5].level - walk.target
   spec five_times_line = 5 * from + (to - from) * (index - before)
   claim -2 <= 5 * walk.reading(index).drift - five_times_line <= 2
+}
+
+// Past her latest plain stop, forgetting is her miss at that stop. With the claim above, that
+// covers every stop of every walk, finished or not.
+pub proof fn drift_holds_after_the_latest_plain_stop(walk: Walk, index: Size, latest: Size) {
+  require latest <= index < walk.stops.size and walk.stops[latest].background == :plain
+  require every later in latest + 1..walk.stops.size { walk.stops[later].background != :plain }
+  claim walk.reading(index).drift == walk.stops[latest].level - walk.target
+}
+
+// However far the scenery fools her, that doesn't move the forgetting, at that stop or at any
+// other.
+pub proof fn only_plain_stops_measure_forgetting(walk: Walk, other: Walk, index: Size) {
+  require walk.target == other.target and index < walk.stops.size == other.stops.size
+  require every at, stop in walk.stops {
+    stop.background != :plain or stop.level == other.stops[at].level
+  }
+
+  claim walk.reading(index).drift == other.reading(index).drift
+}
+
+// Forgetting is never put beyond all that was measured at the plain walls.
+pub proof fn drift_stays_within_the_plain_stops(walk: Walk, index: Size, low: Int, high: Int) {
+  require index < walk.stops.size
+  require every stop in walk.stops {
+    stop.background != :plain or low <= stop.level - walk.target <= high
+  }
+
+  claim low <= walk.reading(index).drift <= high
 }
 
 // Someone who misremembers the glow, and then matches that memory everywhere, has fooled only

@@ -14,6 +14,13 @@ test "until the next plain stop, forgetting stays where it was last measured" {
   expect walk.readings().map(it => it.effect) == [0, -13, 7]
 }
 
+test "the middle plain stop redraws the line behind it, and isn't followed past it" {
+  expect walk_of(50, [50, 44, 44, 44, 44]).readings().map(it => it.drift) == [0, 0, 0, 0, 0]
+  walk = walk_of(50, [50, 44, 44, 44, 44, 40, 30, 60])
+  expect walk.readings().map(it => it.drift) == [0, -2, -4, -6, -8, -10, -10, -10]
+  expect walk.readings().map(it => it.effect) == [0, -4, -2, 0, 2, 0, -10, 20]
+}
+
 test "a walk that has only begun has no readings" {
   expect Walk(50).readings().is_empty() and not Walk(50).is_home()
 }
