@@ -13,9 +13,21 @@ pub data Evidence { background: Background, effects: List<Int> }
 
 pub fn gather(walks: [Walk], background: Background) -> Evidence {
   claim result.background == background
+  claim result.effects == pushes(walks, background)
   claim result.effects.size == walks.sum(walk => visits(walk, background))
 
   Evidence { background, effects: walks.flat_map(walk => effects_on(walk, background)) }
+}
+
+// The push at each of her stops at this background, in the order that she made them.
+pub spec fn pushes(walks: [Walk], background: Background) -> List<Int> {
+  walks.flat_map(walk => pushes_before(walk, walk.stops.size, background))
+}
+
+spec fn pushes_before(walk: Walk, end: Int, background: Background) -> List<Int> {
+  range_list(0, end)
+    .filter(index => walk.stops[index].background == background)
+    .map(index => walk.reading(index).effect)
 }
 
 spec fn visits(walk: Walk, background: Background) -> Int {
@@ -23,10 +35,13 @@ spec fn visits(walk: Walk, background: Background) -> Int {
 }
 
 fn effects_on(walk: Walk, background: Background) -> List<Int> {
+  claim result == pushes_before(walk, walk.stops.size, background)
   claim result.size == visits(walk, background)
 
   var effects = List<Int>()
   for index, stop in walk.stops {
+    invariant effects == pushes_before(walk, index, background)
+
     if stop.background == background { effects.push(walk.reading(index).effect) }
   }
 

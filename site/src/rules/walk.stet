@@ -43,6 +43,7 @@ pub data Reading { miss: Int, drift: Int, effect: Int }
 
 pub fn Walk.reading(self, index: Size) -> Reading {
   require index < @stops.size
+  claim never panics
   claim result.miss == @stops[index].level - @target
   claim result.drift + result.effect == result.miss
   claim if @stops[index].background == :plain { result.effect == 0 }
