@@ -1,12 +1,7 @@
 // What her walks so far say about each kind of background, and which kind they say least about.
 import ./background { Background, kinds }
+import ./uncertainty { Variance, are_most_uncertain, is_as_uncertain, scaled_variance }
 import ./walk { Walk }
-
-// Before there's any evidence, one match is assumed to be off by about this many levels.
-const assumed_scatter = 5
-
-// Uncertainty is kept as a whole number of these parts of a squared level, so ties are exact.
-const parts = 10_000
 
 // The effect that was measured at each of her stops at one kind of background.
 pub data Evidence { background: Background, effects: List<Int> }
@@ -25,6 +20,9 @@ pub spec fn pushes(walks: [Walk], background: Background) -> List<Int> {
 }
 
 spec fn pushes_before(walk: Walk, end: Int, background: Background) -> List<Int> {
+  require 0 <= end <= walk.stops.size
+  claim result.size == walk.stops[..end].count(stop => stop.background == background)
+
   range_list(0, end)
     .filter(index => walk.stops[index].background == background)
     .map(index => walk.reading(index).effect)
@@ -48,38 +46,52 @@ fn effects_on(walk: Walk, background: Background) -> List<Int> {
   effects
 }
 
-// The variance of the mean effect. It shrinks as stops are added, and grows as they disagree. The
-// assumed scatter counts as one more stop, so that two which agree by luck don't settle the matter.
-fn variance(effects: [Int]) -> Int {
-  count: Int = effects.size
-  if count == 0 { return 0 }
-  total = effects.sum()
-  disagreement = count * effects.sum(effect => effect * effect) - total * total
-  parts * (count * assumed_scatter * assumed_scatter + disagreement) / (count * count * count)
+// Whether no kind of scenery is more uncertain than this one, going by the pushes on these walks.
+pub spec fn is_least_certain(walks: [Walk], kind: Background) -> Bool {
+  kind != :plain
+    and every other in kinds { is_as_uncertain(pushes(walks, kind), pushes(walks, other)) }
 }
-
-// These sort by how little is known, and nothing is less certain than a kind that's never been
-// tried.
-pub fn Evidence.uncertainty(self) -> (Bool, Int) { (@effects.is_empty(), variance(@effects)) }
 
 // The kinds whose effect is least certain. There are several if they tie.
 pub fn least_certain(walks: [Walk]) -> List<Background> {
   claim not result.is_empty()
-  claim every chosen in result { chosen != :plain }
-  claim every chosen in result {
-    every other in kinds {
-      gather(walks, other).uncertainty() <= gather(walks, chosen).uncertainty()
-    }
+  claim result == kinds.filter(kind => is_least_certain(walks, kind))
+
+  samples = kinds.map(kind => gather(walks, kind).effects)
+  are_least_certain = are_most_uncertain(samples)
+  prove every at, kind in kinds { samples[at] == pushes(walks, kind) }
+  prove every at, kind in kinds { are_least_certain[at] == is_least_certain(walks, kind) }
+  var chosen = List<Background>()
+  for at, kind in kinds {
+    invariant chosen == kinds[..at].filter(it => is_least_certain(walks, it))
+
+    if are_least_certain[at] { chosen.push(kind) }
   }
 
-  most = kinds.map(kind => gather(walks, kind).uncertainty()).max() else panic("there are kinds")
-  kinds.filter(kind => gather(walks, kind).uncertainty() == most)
+  chosen
 }
 
 // However wildly she has done elsewhere, no kind is passed over while she has never met it.
 pub proof fn untried_kinds_come_first(walks: [Walk], untried: Background) {
   require untried != :plain and walks.sum(walk => visits(walk, untried)) == 0
   claim every chosen in least_certain(walks) { walks.sum(walk => visits(walk, chosen)) == 0 }
+
+  prove every kind: Background {
+    pushes(walks, kind).size == walks.sum(walk => visits(walk, kind))
+  } by {
+    one_push_for_each_visit(walks, kind)
+  }
+}
+
+proof fn one_push_for_each_visit(walks: [Walk], kind: Background) {
+  claim pushes(walks, kind).size == walks.sum(walk => visits(walk, kind))
+
+  if walks.last() is some(last) {
+    spec earlier = walks[..walks.size - 1]
+    one_push_for_each_visit(earlier, kind)
+    prove pushes_before(last, last.stops.size, kind).size == visits(last, kind)
+    prove pushes(walks, kind) == pushes(earlier, kind) + pushes_before(last, last.stops.size, kind)
+  }
 }
 
 // `margin` is two standard errors, so the true effect is probably within that of `mean`.
@@ -89,9 +101,10 @@ pub fn Evidence.estimate(self) -> Estimate? {
   claim (result is none) == @effects.is_empty()
 
   if @effects.is_empty() { return none }
+  variance = Variance.of(@effects)
   Estimate {
     mean: F64(@effects.sum()) / F64(@effects.size),
-    margin: 2.0 * (F64(variance(@effects)) / F64(parts)).sqrt(),
+    margin: 2.0 * (F64(variance.over) / F64(variance.under)).sqrt(),
   }
 }
 

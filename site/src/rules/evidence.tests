@@ -14,9 +14,6 @@ test "an estimate has the mean, and a margin that narrows as stops agree" {
   expect in_alleys([]).estimate() is none
   expect in_alleys([-8]).estimate() == Estimate { mean: -8.0, margin: 10.0 }
   expect in_alleys([-8, -8]).estimate() == Estimate { mean: -8.0, margin: 5.0 }
-
-  // The squared deviations add up to 24, and with the assumed 25 that's 49.
-  expect in_alleys([-6, -6, 0]).uncertainty() == (false, 54444)
 }
 
 test "a verdict needs two stops, and an effect that's beyond the margin" {
@@ -26,16 +23,6 @@ test "a verdict needs two stops, and an effect that's beyond the margin" {
   expect in_alleys([-30, 10]).verdict() == :unclear
   expect in_alleys([-6, -6]).verdict() == :looks_brighter
   expect in_alleys([6, 6]).verdict() == :looks_dimmer
-}
-
-test "the variance is the textbook one" (samples: List<i8>) {
-  effects = samples.map(it => Int(it))
-  if effects.is_empty() { return }
-  count = F64(effects.size)
-  mean = F64(effects.sum()) / count
-  var squares = 25.0
-  for effect in effects { squares += (F64(effect) - mean).powi(2) }
-  expect (F64(variance(effects)) - 10_000.0 * squares / count / count).abs() < 1.001
 }
 
 test "kinds that haven't been tried are the least certain" {
@@ -49,4 +36,18 @@ test "then it's those with the fewest stops, unless another's stops disagree" {
   expect least_certain([steady]) == [:dark_stripe, :pale_stripe, :shadowed_tile, :lamplit_tile]
   erratic = walk_of(50, [50, 42, 58, 45, 55, 50, 47, 53, 42, 40, 50])
   expect least_certain([erratic]) == [:doorway]
+}
+
+test "kinds that are nearly as uncertain don't tie" {
+  // The alley's variance is 1.68800 and the doorway's is 1.68805. The rest have 25/16.
+  var walks = List<Walk>()
+  for (kind, effects) in [
+    (Background.alley, [0, 0, 1, 1, 5][..]),
+    (Background.doorway, [0, 0, 0, 0, 5, 5, 7][..]),
+  ] {
+    for effect in effects { walks.push(walk_of(50, [50, 50 + effect], route: [kind])) }
+  }
+
+  for kind in kinds[2..] { walks.push(walk_of(50, [50; 5], route: [kind])) }
+  expect least_certain(walks) == [:doorway]
 }

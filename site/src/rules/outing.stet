@@ -1,6 +1,6 @@
 // A walk that's under way: where she is, what she can do there, and where she goes next.
-import ./background { Background, Seed, kinds }
-import ./evidence { gather, least_certain }
+import ./background { Background, Seed }
+import ./evidence { is_least_certain, least_certain }
 import ./glow { Level, Tending, tended }
 import ./walk { Stop, Target, Walk, is_plain_stop }
 
@@ -72,10 +72,7 @@ pub fn Outing.move_on(edit self, earlier: List<Walk>, luck: Luck) {
 
   claim if @place is :stop(here) { 8 <= (here.level - @walk.target).abs() <= 24 }
   claim if @place is :stop(here) and here.background != :plain {
-    every other in kinds {
-      gather(earlier + [@walk], other).uncertainty()
-        <= gather(earlier + [@walk], here.background).uncertainty()
-    }
+    is_least_certain(earlier + [@walk], here.background)
   }
 
   if @place is :stop(here) { @walk.leave(here) }

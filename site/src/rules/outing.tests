@@ -1,4 +1,5 @@
-import ./evidence { Verdict }
+import ./background { kinds }
+import ./evidence { Verdict, gather }
 import ./samples { walk_of }
 
 const calm = Luck { gust: 10, seed: 0, tie_break: 0 }
