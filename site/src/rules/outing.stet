@@ -1,5 +1,5 @@
 // A walk that's under way: where she is, what she can do there, and where she goes next.
-import ./background { Background, Seed }
+import ./background { Background, Seed, kinds }
 import ./evidence { is_least_certain, least_certain }
 import ./glow { Level, Tending, tended }
 import ./walk { Stop, Target, Walk, is_plain_stop }
@@ -35,6 +35,7 @@ pub fn Outing.new(target: Target) -> Outing {
 pub fn Outing.level(self) -> Level {
   claim if @place is :lender { result == @walk.target }
   claim if @place is :stop(here) { result == here.level }
+  claim if @place is :door { result == @walk.stops.last()?.level }
 
   match @place {
     :lender => @walk.target
@@ -75,8 +76,18 @@ pub fn Outing.move_on(edit self, earlier: List<Walk>, luck: Luck) {
     is_least_certain(earlier + [@walk], here.background)
   }
 
+  claim if @place is :stop(here) and here.background != :plain {
+    here.background == nth_of_tied(earlier + [@walk], luck.tie_break)
+  }
+
   if @place is :stop(here) { @walk.leave(here) }
   @place = if @walk.is_home() { :door } else { :stop(next_stop(@walk, earlier, luck)) }
+}
+
+// Counts round the kinds that tie for least certain, so each gets an even share of the tie-breaks.
+spec fn nth_of_tied(walks: [Walk], tie_break: Int) -> Background? {
+  tied = kinds.filter(kind => is_least_certain(walks, kind))
+  if tied.is_empty() { none } else { tied[tie_break.floor_mod(tied.size)] }
 }
 
 fn next_stop(walk: Walk, earlier: List<Walk>, luck: Luck) -> Stop {

@@ -1,4 +1,3 @@
-import ./background { kinds }
 import ./evidence { Verdict, gather }
 import ./samples { walk_of }
 
@@ -33,6 +32,20 @@ test "a first walk tries every kind before it repeats one" (tie_break: u16) {
   walk = play([], Luck { ..calm, tie_break }, (_, _) => 0)
   scenery = walk.stops.map(it => it.background).filter(it => it != :plain)
   expect scenery.size == 8 and Set.of(scenery[..6]).size == 6
+}
+
+test "any kind that ties can come next, and no other" {
+  firsts = List.filled_by(6, tie_break => {
+    play([], Luck { ..calm, tie_break }, (_, _) => 0).stops[1].background
+  })
+
+  expect firsts == kinds
+  steady = walk_of(50, [50, 42, 58, 45, 55, 50, 47, 53, 42, 58, 50])
+  later = List.filled_by(8, tie_break => {
+    play([steady], Luck { ..calm, tie_break }, (_, _) => 0).stops[1].background
+  })
+
+  expect later == kinds[2..] + kinds[2..]
 }
 
 test "a later walk goes first to the kind that she was erratic about" {

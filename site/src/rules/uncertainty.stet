@@ -131,3 +131,14 @@ spec fn greatest_at(variances: [Variance]) -> Int {
 
   if variances[last].is_at_least(variances[best]) { last } else { best }
 }
+
+// A kind on which she always agrees with herself never gets another stop ahead of one that has had
+// fewer, however hard it pushes her.
+pub proof fn agreeing_stops_wait_for_the_rest(fewer: [Int], agreeing: [Int], push: Int) {
+  require fewer.size < agreeing.size and every other in agreeing { other == push }
+  claim is_as_uncertain(fewer, agreeing) and not is_as_uncertain(agreeing, fewer)
+
+  deviations_expand(fewer, fewer.size, fewer.sum())
+  prove agreeing.sum() == agreeing.size * push
+  prove scaled_variance(agreeing) == 25 * agreeing.size * agreeing.size
+}
