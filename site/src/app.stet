@@ -8,6 +8,7 @@ import ./views/street { Street }
 
 // Nobody's walks are erased without a yes.
 claim before game.erase_notebook() { dialog.confirm returned true }
+claim never uses Storage.set except [game.erase_notebook, game.move_on]
 
 action ask_to_give_up() {
   skip if running

@@ -25,6 +25,14 @@ test "a verdict needs two stops, and an effect that's beyond the margin" {
   expect in_alleys([6, 6]).verdict() == :looks_dimmer
 }
 
+test "the verdict agrees with the mean and the margin that are shown" (samples: List<i8>) {
+  evidence = in_alleys(samples.map(it => Int(it) % 20 - 5))
+  estimate = evidence.estimate() else return
+  if evidence.effects.size < 2 or estimate.mean.abs().is_near(estimate.margin, 1e-9) { return }
+  expect (evidence.verdict() == :looks_brighter) == (estimate.mean < -estimate.margin)
+  expect (evidence.verdict() == :looks_dimmer) == (estimate.mean > estimate.margin)
+}
+
 test "kinds that haven't been tried are the least certain" {
   expect least_certain([]) == kinds
   wild = walk_of(50, [50, 0, 100, 0, 100], route: [:alley, :alley, :doorway, :dark_stripe])

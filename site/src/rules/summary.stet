@@ -8,6 +8,13 @@ pub data Summary { typical_miss: F64, forgetting: Int, strongest: Size? }
 
 pub fn summarize(walk: Walk) -> Summary {
   require walk.is_home()
+  claim result.forgetting == walk.stops[10].level - walk.target
+  claim (result.strongest is none) == every index in 0..11 { walk.reading(index).effect == 0 }
+  claim if result.strongest is some(strongest) {
+    strongest < 11 and walk.stops[strongest].background != :plain and every index in 0..11 {
+      walk.reading(index).effect.abs() <= walk.reading(strongest).effect.abs()
+    }
+  }
 
   readings = walk.readings()
   hardest = readings.map(it => it.effect.abs()).max() else 0

@@ -5,7 +5,7 @@ const assumed_scatter = 5
 
 // README.md's formula for n pushes is (5² + Σ(push − mean)²) / n². This is that times n⁴, which
 // makes it a whole number.
-pub spec fn scaled_variance(pushes: [Int]) -> Int {
+spec fn scaled_variance(pushes: [Int]) -> Int {
   25 * pushes.size * pushes.size + scaled_deviations(pushes, pushes.size, pushes.sum())
 }
 
@@ -22,6 +22,11 @@ pub spec fn is_as_uncertain(these: [Int], those: [Int]) -> Bool {
   if these.is_empty() or those.is_empty() { return these.is_empty() }
   scaled_variance(these) * fourth_power(those.size)
     >= scaled_variance(those) * fourth_power(these.size)
+}
+
+// Whether the mean is more than two standard errors from zero. Both sides are squared, and scaled.
+pub spec fn is_beyond_margin(pushes: [Int]) -> Bool {
+  pushes.sum() * pushes.sum() * pushes.size * pushes.size > 4 * scaled_variance(pushes)
 }
 
 // The variance of the mean, in squared levels. It's kept as a fraction, since rounding would make
@@ -58,6 +63,16 @@ proof fn deviations_expand(pushes: [Int], count: Int, total: Int) {
       + pushes.size * total * total
 
   if pushes.size > 0 { deviations_expand(pushes[..pushes.size - 1], count, total) }
+}
+
+// This uses whole numbers, so a mean that's just at its margin isn't rounded past it.
+pub fn stands_out(pushes: [Int]) -> Bool {
+  require not pushes.is_empty()
+  claim result == is_beyond_margin(pushes)
+  claim if result { pushes.sum() != 0 }
+
+  total = pushes.sum()
+  i128(total) * total * pushes.size > 4 * Variance.of(pushes).over
 }
 
 fn Variance.is_at_least(self, other: Variance) -> Bool {
