@@ -88,6 +88,17 @@ test "a press that's still held when she walks on doesn't reach the next stop" {
   expect heading(tab).starts_with("Stop 2 of 11") and level_shown(tab) == arrived
 }
 
+test "keys that are pressed on the way don't undo the weather" {
+  tab = open_game()
+  go(tab, "Borrow a coal")
+  borrowed = level_shown(tab)
+  tab.click("I’ll remember it")
+  for _ in 0..50 { tab.press("up") }
+  expect heading(tab) == "Walking on…" and tab.is_disabled("Fan")
+  wait(2s)
+  expect 8 <= (level_shown(tab) - borrowed).abs() <= 24
+}
+
 test "the ember stops at its limits, and says so" {
   tab = open_at_first_stop()
   tab.hover("Fan")

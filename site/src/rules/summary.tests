@@ -12,3 +12,16 @@ test "a perfect walk has no strongest push" {
   expect summary == Summary { typical_miss: 0.0, forgetting: 0, strongest: none }
   expect summary.headline() == "The stove catches at once."
 }
+
+fn headline_for(typical_miss: F64) -> Text {
+  Summary { typical_miss, forgetting: 0, strongest: none }.headline()
+}
+
+test headline_for {
+  3.0  => "The stove catches at once."
+  3.1  => "The stove catches, with a little coaxing."
+  7.0  => "The stove catches, with a little coaxing."
+  7.1  => "The stove smokes a while, and then catches."
+  12.0 => "The stove smokes a while, and then catches."
+  12.1 => "The stove catches at last, but it’s hardly the same coal."
+}

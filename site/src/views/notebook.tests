@@ -1,4 +1,5 @@
-import test_tabs { BrowserTab, css }
+import json
+import test_tabs { BrowserTab, css, wait }
 import ../player { go, heading, open_game }
 import ../rules/samples { walk_of }
 
@@ -55,6 +56,29 @@ test "a walk is saved once, as soon as its last stop is accepted" {
   walk_home(tab)
   tab.reload()
   tab.click("Your last walk")
+  expect tab.is_visible("Your eyes, after 2 walks")
+}
+
+test "two tabs that walk at the same time both have their walks kept" {
+  set_time_limit(180s)
+  tabs = [open_game(), open_game()]
+  for tab in tabs { tab.set_frame_rate(1) }
+  steps =
+    ["Borrow a coal", "I’ll remember it"] + List.filled(11, "That’s the glow") + ["Line them up"]
+  for step in steps {
+    for tab in tabs { tab.click(step) }
+    wait(2s)
+  }
+
+  for tab in tabs { expect tab.is_visible("Your eyes, after 2 walks") }
+}
+
+test "a walk doesn't overwrite one that was saved while this tab was frozen" {
+  set_time_limit(120s)
+  tab = open_game()
+  tab.store(:local, "notebook", "\{\"walks\":{json.encode([first])}}", is_heard: false)
+  walk_home(tab)
+  tab.click("Line them up")
   expect tab.is_visible("Your eyes, after 2 walks")
 }
 
