@@ -59,12 +59,9 @@ pub fn least_certain(walks: [Walk]) -> List<Background> {
 
   samples = kinds.map(kind => gather(walks, kind).effects)
   are_least_certain = are_most_uncertain(samples)
-  prove every at, kind in kinds { samples[at] == pushes(walks, kind) }
   prove every at, kind in kinds { are_least_certain[at] == is_least_certain(walks, kind) }
   var chosen = List<Background>()
   for at, kind in kinds {
-    invariant chosen == kinds[..at].filter(it => is_least_certain(walks, it))
-
     if are_least_certain[at] { chosen.push(kind) }
   }
 
@@ -89,8 +86,6 @@ proof fn one_push_for_each_visit(walks: [Walk], kind: Background) {
   if walks.last() is some(last) {
     spec earlier = walks[..walks.size - 1]
     one_push_for_each_visit(earlier, kind)
-    prove pushes_before(last, last.stops.size, kind).size == visits(last, kind)
-    prove pushes(walks, kind) == pushes(earlier, kind) + pushes_before(last, last.stops.size, kind)
   }
 }
 

@@ -34,6 +34,7 @@ pub spec fn is_beyond_margin(pushes: [Int]) -> Bool {
 pub type Variance { pub readonly over: Int, pub readonly under: Int }
   claim @over > 0 and @under >= 0
 
+// Whether over / under is scaled_variance / n⁴.
 spec fn Variance.is_of(self, pushes: [Int]) -> Bool {
   @under == pushes.size * pushes.size * pushes.size
     and @over * pushes.size == scaled_variance(pushes)
@@ -55,6 +56,7 @@ pub fn Variance.of(pushes: [Int]) -> Variance {
   }
 }
 
+// This is why Variance.of can work from a sum of squares, without the mean.
 proof fn deviations_expand(pushes: [Int], count: Int, total: Int) {
   claim scaled_deviations(pushes, count, total) >= 0
   claim scaled_deviations(pushes, count, total)
@@ -120,6 +122,7 @@ fn are_greatest(variances: [Variance]) -> List<Bool> {
   variances.map(variance => variances.all(other => variance.is_at_least(other)))
 }
 
+// So there's always a kind to choose.
 proof fn one_is_greatest(variances: [Variance]) {
   require not variances.is_empty()
   claim any most in variances {
@@ -154,6 +157,8 @@ pub proof fn agreeing_stops_wait_for_the_rest(fewer: [Int], agreeing: [Int], pus
   claim is_as_uncertain(fewer, agreeing) and not is_as_uncertain(agreeing, fewer)
 
   deviations_expand(fewer, fewer.size, fewer.sum())
+
+  // Pushes that agree are all at their mean, so only the assumed scatter is left.
   prove agreeing.sum() == agreeing.size * push
   prove scaled_variance(agreeing) == 25 * agreeing.size * agreeing.size
 }
