@@ -24,14 +24,14 @@ This is a game, and not a calibrated experiment. Levels aren't equal steps of li
 |-|-|-|
 | The brightness is a whole-number level | A level is a whole number from 0 to 100. Fanning or shading moves it by one, up to those limits, and only at a stop. A higher level gives each spot of the coal a different color, with no channel darker. | That clicks, keys and long presses do this, and that keys do nothing on the way between stops. A long press ends when it's let go or interrupted, or the window loses the focus. |
 | Scenery never tints the ember | Each pixel of the coal's image is either wholly clear, or wholly opaque in the color for its level. That code is told nothing of the scenery. | The coal's shape, and that the image reaches the screen unchanged. Tests compare every pixel of the ember in screenshots, on every background and at the door, at six pixel ratios from 0.9 to 3, and in motion at two. Where a canvas isn't a whole number of pixels tall, the browser may repeat or drop one row. |
-| Each walk borrows its own glow | The glow is from 38 to 62, and nothing that you do on the walk changes it. | That it's drawn afresh for each walk, with each level as likely. |
+| The glow is drawn for each walk | The glow is from 38 to 62, and nothing that you do on the walk changes it. | That it's drawn afresh for each walk, with each level as likely. |
 | The ember is disturbed at each stop | It starts 8 to 24 levels from the borrowed glow, and the level that you leave is the one that's recorded. | That the weather is drawn afresh at each stop, with each strength and direction as likely. |
 | Every walk has plain stops | Stops 1, 6 and 11 of a finished walk are plain, and no others are. | That they're painted in the gray of the first wall, and that the strip has nothing on it but that gray and the embers. |
 | Surroundings are generated, and push in different directions | The tone that's chosen to go behind the ember is no lighter than the plain wall for three kinds, and no darker for the other three. Each kind has a tone that differs from the wall's by at least 40 out of 255. A stop keeps the seed that it's dealt. | That those tones are painted, that each stop is dealt a new seed, and that the seed changes the picture. |
-| The next background is the least certain kind | A kind's evidence is the pushes at its own stops, on the earlier walks and this one. At each stop that isn't plain, no kind is more uncertain, by the formula above, than the one that's chosen. A drawn number counts round all the kinds that tie. One that you haven't met comes before any that you have, and one whose pushes all agree is more certain than any with fewer stops. | That the page passes in your saved walks, and draws a fair number for each tie. |
+| The next background is the least certain kind | A kind's evidence is the pushes at its own stops, on the earlier walks and this one. At each stop that isn't plain, no kind is more uncertain, by the formula above, than the one that's chosen. A tie is broken by counting round all the tied kinds, as far as a drawn number says. One that you haven't met comes before any that you have, and one whose pushes all agree is more certain than any with fewer stops. | That the page passes in your saved walks, and draws a fair number for each tie. |
 | A push is told apart from forgetting | The two add up to the miss. Between two plain stops that you've left, forgetting is the nearest whole level to the line between them. Past the latest, it's your miss there. What you do at other stops never moves it. If you leave every ember at one level, no scenery is blamed, and if you get every plain wall right, no forgetting is. | What the strip, the chart and the tables show. They're compared with answers that were worked out by hand. |
-| The results say no more than the stops do | A kind is said to fool you just when it has two stops and its average push is beyond two standard errors, and in that push's direction. No stop pushed you further than the "strongest push", and "forgetting, by the door" is your miss at stop 11. | The averages, the ± that's printed, and the words. |
-| The notebook keeps finished walks | It holds only finished walks, and adding one keeps the others. The page calls its eraser only after you've said yes, and saves nothing except there and as you move on. | That each finished walk is saved once, and that two tabs keep each other's walks. A browser has no lock on its storage, so one could be lost if both finish within a few milliseconds. |
+| The results say no more than the stops do | A kind is said to fool you just when it has at least two stops and its average push is beyond two standard errors, and in that push's direction. No stop pushed you further than the "strongest push", and "forgetting, by the door" is your miss at stop 11. | The averages, the ± that's printed, and the words. |
+| The notebook keeps finished walks | It holds only finished walks, and adding one keeps the others. The page calls its eraser only after you've said yes, and reaches `Storage.set`, which writes the notebook, only from the eraser and as you move on. | That each finished walk is saved once, and that two tabs keep each other's walks. A browser has no lock on its storage, so one could be lost if both finish within a few milliseconds. |
 
 The proofs are about calls that return, and don't rule out a panic. They stop at the files in site/src/rules/, apart from the two about erasing and saving, which rely on Stet's experimental model of a page. A saved notebook is checked against its rules at run time, as it's read, and one that breaks them is treated as empty.
 
