@@ -1,6 +1,8 @@
 // The ember can only be judged while its whole picture and the buttons are in sight together.
+import random { Rng }
 import test_tabs { BrowserTab, css }
 import ./player { go, open_game }
+import ./rules/samples { walk_of }
 
 with test_tabs
 
@@ -17,4 +19,45 @@ test "on a phone that's held sideways, the ember is still in sight when she reac
   go(tab, "I’ll remember it")
   expect is_in_sight(tab, "canvas.street", 568, 320)
   expect is_in_sight(tab, ".buttons button", 568, 320)
+}
+
+// The smallest is a 1280 by 1024 screen at 400% zoom. Small windows are drawn as often as large.
+fn any_window(edit rng: Rng) -> (Int, Int) {
+  (320 + rng.below([400, 1600][rng.below(2)]), 256 + rng.below([320, 900][rng.below(2)]))
+}
+
+test "in any window, the picture, the heading and the buttons are in sight all the way home" {
+  set_time_limit(300s)
+  var rng = random.new(1)
+  tab = open_game(walks: [walk_of(50, [50; 11])])
+  tab.set_frame_rate(1)
+  for button in ["Borrow a coal", "I’ll remember it"]
+      + List.filled(11, "That’s the glow")
+      + ["Line them up"] {
+    for (width, height) in List.filled_by(20, _ => any_window(edit rng)) + [(320, 256)] {
+      tab.resize(width, height)
+      expect is_in_sight(tab, "header button, canvas.street, h2, .buttons button", width, height)
+      expect not tab.overflows_horizontally(css("html, .buttons button"))
+    }
+
+    go(tab, button)
+  }
+}
+
+// She's matching what she remembers, so the ember mustn't grow or shrink as the words change.
+test "in any window, the picture stays just where it was when she studied the glow" {
+  set_time_limit(300s)
+  var rng = random.new(2)
+  windows = List.filled_by(40, _ => any_window(edit rng))
+  tab = open_game()
+  tab.set_frame_rate(1)
+  pictures = ["Borrow a coal", "I’ll remember it", "That’s the glow"].map(button => {
+    go(tab, button)
+    windows.map(((width, height)) => {
+      tab.resize(width, height)
+      tab.bounding_box(css("canvas.street"))
+    })
+  })
+
+  expect pictures[1] == pictures[0] and pictures[2] == pictures[0]
 }
