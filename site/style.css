@@ -43,10 +43,33 @@ canvas {
   image-rendering: pixelated;
 }
 
-canvas.street { height: clamp(220px, 100dvh - 240px, 640px); }
+/* The picture and the controls have to fit the window together, or the focus scrolls the ember out
+   of sight. views/controls.css changes at the same sizes. */
+canvas.street { height: min(100dvh - 240px, 640px); }
 
-@media (max-width: 640px) {
+@media (width <= 860px) {
+  canvas.street { height: min(100dvh - 320px, 115vw, 640px); }
+}
+
+@media (width <= 640px) {
   main { padding-inline: 12px; }
   h1 { font-size: 1.15rem; }
-  canvas.street { height: clamp(220px, 100dvh - 320px, 115vw); }
+}
+
+@media (height < 540px) {
+  main { padding-bottom: 8px; }
+  main > header { min-height: 44px; }
+  h1 { font-size: 1rem; }
+  canvas.street { height: 100%; }
+
+  .play {
+    display: grid;
+    grid-template: minmax(0, 1fr) 128px / minmax(0, 1fr);
+    gap: 6px 16px;
+    height: max(100dvh - 52px, 200px);
+  }
+}
+
+@media (height < 540px) and (width >= 560px) {
+  .play { grid-template: minmax(0, 1fr) / minmax(0, 1fr) 250px; }
 }

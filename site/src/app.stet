@@ -54,8 +54,10 @@ view Page() {
     if game.lined_up is some(walk) {
       <Doorstep walk={walk}/>
     } else {
-      <Street/>
-      if game.outing is some(outing) { <Controls outing={outing}/> } else { <Welcome/> }
+      <div class="play">
+        <Street/>
+        if game.outing is some(outing) { <Controls outing={outing}/> } else { <Welcome/> }
+      </div>
     }
     <dialog.ConfirmDialog/>
   </main>

@@ -18,6 +18,7 @@ pub table Device | width: Int | height: Int | pixel_ratio: F64 {
   sharp_laptop   | 1280       | 800         | 2.0
   phone          | 411        | 823         | 2.625
   sharp_phone    | 360        | 740         | 3.0
+  sideways_phone | 844        | 390         | 3.0
 }
 
 pub const wall_gray = TestColor { r: 76, g: 76, b: 76, a: 255 }

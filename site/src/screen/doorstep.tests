@@ -67,7 +67,7 @@ test "the second look shows the very same pixels in and out of the scenery" {
   tab = open_doorstep(device)
   for (stop, level) in [("Stop 3: Lit doorway", 100), ("Stop 7: Shadowed tile", 12)] {
     tab.type("Stop to look at", stop)
-    tab.hover(css("canvas.triptych"))  // This scrolls to it.
+    tab.hover(css(".close-look ul"))  // This scrolls to the captions, so all of it shows.
     wait(100ms)
     expect levels_in(photograph(tab, device, "triptych"), 3, 290.0) == [50, level, level]
   }

@@ -16,15 +16,30 @@
 .keys :global(kbd) { font-family: system-ui, sans-serif; font-size: 0.85rem; }
 .tend .keys :global(kbd kbd) { border-color: #70747d; color: inherit; }
 
-@media (hover: none), (max-width: 640px) {
+@media (hover: none), (width <= 640px), (height < 540px) {
   .keys { display: none; }
 }
 
-@media (max-width: 860px) and (orientation: portrait) {
+/* The buttons go under the words. */
+@media (width <= 860px), (height < 540px) {
   .controls { flex-direction: column; align-items: stretch; text-align: center; }
   .prompt { min-height: 84px; }
   .prompt h2 { font-size: 1.25rem; }
   .buttons { display: grid; grid-template-columns: 1fr 1fr; }
   .buttons .primary { grid-column: 1 / -1; }
   .tend { min-width: 0; }
+}
+
+/* A short window gives the controls a fixed room, in which the words scroll if they must. */
+@media (height < 540px) {
+  .controls { gap: 6px; min-height: 0; padding-top: 0; }
+  .prompt { min-height: 0; overflow-y: auto; }
+  .prompt h2 { font-size: 1.1rem; }
+  .prompt p { font-size: 0.88rem; }
+  .buttons button { min-height: 44px; padding-inline: 10px; }
+}
+
+@media (height < 540px) and (width < 560px) {
+  .buttons { display: flex; gap: 6px; }
+  .buttons button { flex: auto; }
 }
