@@ -82,6 +82,7 @@ def press(browser, label):
 
 
 def still_picture(browser):
+    until("she has arrived", lambda: browser.evaluate("!document.querySelector('.primary:disabled')"))
     pictures = [None]
 
     def is_still():
@@ -117,9 +118,16 @@ def open_game(browser, address):
     browser.call("Page.navigate", url=address)
 
 
+# Every canvas on these screens has to come back pixel for pixel, however often it's wiped.
 def check(browser):
-    press(browser, "Your last walk")
-    expect_same_after_reset(browser, "the lineup at the door")
+    for control, screen in [
+        ("Your last walk", "the lineup at the door"),
+        ("Put the scenery back", "the lineup in its scenery"),
+        ("Walk again", "the borrowed coal"),
+        ("I’ll remember it", "the first stop"),
+    ]:
+        press(browser, control)
+        expect_same_after_reset(browser, screen)
 
 
 site = functools.partial(http.server.SimpleHTTPRequestHandler, directory=os.environ["SITE"])
