@@ -24,10 +24,10 @@ circle.left { fill: white; stroke: var(--background); stroke-width: 2; }
 }
 
 .legend li { display: flex; align-items: center; gap: 8px; margin: 0; }
-i { width: 12px; height: 12px; border-radius: 2px; }
+i { width: 12px; height: 12px; border-radius: 2px; forced-color-adjust: none; }
 i.forgetting { background: var(--forgetting); }
 i.push { background: var(--push); }
-i.left { background: white; border-radius: 50%; scale: 0.75; }
+i.left { background: white; border-radius: 50%; box-shadow: 0 0 0 2px var(--background); scale: 0.75; }
 
 @media (max-width: 860px) {
   tspan { display: none; }
