@@ -6,7 +6,8 @@ import ./views/controls { Controls, Welcome }
 import ./views/doorstep { Doorstep }
 import ./views/street { Street }
 
-// Nobody's walks are erased without a yes.
+// The eraser needs a yes, and only moving on writes the notebook besides. That moving on keeps the
+// earlier walks is only tested.
 claim before game.erase_notebook() { dialog.confirm returned true }
 claim never uses Storage.set except [game.erase_notebook, game.move_on]
 

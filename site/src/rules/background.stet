@@ -43,7 +43,8 @@ pub data Surround { behind: Tone, beside: Tone }
 pub fn surround(background: Background, seed: Seed) -> Surround {
   claim if background == :plain { result.behind == wall_tone and result.beside == wall_tone }
 
-  // What the ember hangs over never pushes the wrong way, and something always pushes.
+  // What the ember hangs over never pushes the wrong way, and one tone is far from the wall's.
+  // Which way the tones beside it push is only tested.
   claim if background.seems == :brighter { result.behind <= wall_tone }
   claim if background.seems == :dimmer { result.behind >= wall_tone }
   claim if background != :plain {
