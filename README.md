@@ -8,28 +8,27 @@ A short game about how badly eyes measure light. You borrow a glowing coal and s
 
 Press **Shade** (← or ↓) and **Fan** (→ or ↑), or hold one to go faster. **Enter** accepts the glow. A walk takes about two minutes, and is best with the screen's automatic brightness turned off.
 
-It's written in Stet, whose pages are experimental. It has been tried only in Chromium.
-
-## Questions for the owner
-1. **Should the page be slower to say that a kind fools you?** Take a simulated player whom no scenery fools, and whose matches scatter by 5 levels. After three walks, about 6 in 10 such players are told that at least one kind fools them, and ten walks don't lower that. A wider ±, or asking for more stops, would make that rarer, and make true findings take longer.
-2. **Should a damaged notebook be announced, or partly rescued?** If one saved walk can't be read, they all disappear without a word. The browser keeps the old text under "notebook.unread", which the page never shows and "Start a new notebook" doesn't erase. The page itself isn't known to write such a notebook.
-3. **Should a reload keep the walk that you're on?** It's dropped without a question, though "Start over" asks first. Keeping it would let a long break count as forgetting.
-4. **Should each walk be saved by itself?** If two tabs finish at almost the same instant, one walk can be lost. That's hardly possible by hand, and curing it means converting saved notebooks.
+It's written in Stet, whose pages are experimental.
 
 ## How it measures
 - **Forgetting** is your miss at the plain walls, which are stops 1, 6 and 11. Between two of them it's taken to change evenly, and is rounded to a whole level. On the walk that you're on, it's taken to have stayed as it was at your latest plain wall, until you've left the next. That stand-in only steers the choice of background, and is never shown or saved.
 - **A background's push** is your miss there, less the forgetting. It's negative if you left the ember dimmer, which means that the scenery made it look brighter.
 - **Uncertainty** is the variance of a kind's average push, over all your finished walks and the one that you're on. For n pushes it's (5² + Σ(push − average)²) / n². The 5 is an assumed scatter, which counts as one extra stop, so a lucky pair doesn't settle it. Kinds are compared without rounding. A kind that you've never met is the least certain of all, and chance breaks a tie. The same kind can come twice running.
-- **The ±** is two standard errors. It's rough, since stops that share a plain wall also share its error. The page says which way a kind fools you once it has two stops and the push is beyond the ±. Chance alone often does that (question 1).
+- **The ±** is two standard errors. It's rough, since stops that share a plain wall also share its error. The page says which way a kind fools you once it has two stops and the push is beyond the ±. Chance alone often does that.
 - **The notebook** keeps finished walks in this browser. A walk that's reloaded or given up isn't counted. "Start a new notebook" makes room for another player.
 
-This is a game, and not a calibrated experiment. Levels aren't equal steps of light, and the ember turns yellower as it brightens. The backgrounds follow known illusions, but their strength here hasn't been measured on people.
+## Limits
+- This is a game, and not a calibrated experiment. Levels aren't equal steps of light, and the ember turns yellower as it brightens. The backgrounds follow known illusions, but their strength here hasn't been measured on people.
+- A reload drops the walk that you're on, without asking.
+- If two tabs finish at almost the same instant, one of their walks may be lost.
+- Where a canvas isn't a whole number of pixels tall, the browser may repeat or drop one row of the ember's pixels.
+- It has been tried only in Chromium.
 
 ## Its rules
 | Rule | Proved | Only tested |
 |-|-|-|
 | The brightness is a whole-number level | A level is a whole number from 0 to 100. Fanning or shading moves it by one, up to those limits, and only at a stop. A higher level gives each spot of the coal a different color, with no channel darker. | That clicks, keys and long presses do this, and that keys do nothing on the way between stops. A long press ends when it's let go or interrupted, or the window loses the focus. |
-| Scenery never tints the ember | Each pixel of the coal's image is either wholly clear, or wholly opaque in the color for its level. That code is told nothing of the scenery. | The coal's shape, and that the image reaches the screen unchanged. Tests compare every pixel of the ember in screenshots, on every background and at the door, at six pixel ratios from 0.9 to 3, and in motion at two. Where a canvas isn't a whole number of pixels tall, the browser may repeat or drop one row. |
+| Scenery never tints the ember | Each pixel of the coal's image is either wholly clear, or wholly opaque in the color for its level. That code is told nothing of the scenery. | The coal's shape, and that the image reaches the screen unchanged. Tests compare every pixel of the ember in screenshots, on every background and at the door, at six pixel ratios from 0.9 to 3, and in motion at two. |
 | The glow is drawn for each walk | The glow is from 38 to 62, and nothing that you do on the walk changes it. | That it's drawn afresh for each walk, with each level as likely. |
 | The ember is disturbed at each stop | It starts 8 to 24 levels from the borrowed glow, and the level that you leave is the one that's recorded. | That the weather is drawn afresh at each stop, with each strength and direction as likely. |
 | Every walk has plain stops | Stops 1, 6 and 11 of a finished walk are plain, and no others are. | That they're painted in the gray of the first wall, and that the strip has nothing on it but that gray and the embers. |
@@ -37,10 +36,10 @@ This is a game, and not a calibrated experiment. Levels aren't equal steps of li
 | The next background is the least certain kind | A kind's evidence is the pushes at its own stops, on the earlier walks and this one. At each stop that isn't plain, no kind is more uncertain, by the formula above, than the one that's chosen. A tie is broken by counting round all the tied kinds, as far as a drawn number says. One that you haven't met comes before any that you have, and one whose pushes all agree is more certain than any with fewer stops. | That the page passes in your saved walks, and draws a fair number for each tie. |
 | A push is told apart from forgetting | The two add up to the miss. Between two plain stops that you've left, forgetting is the nearest whole level to the line between them. Past the latest, it's your miss there. What you do at other stops never moves it. If you leave every ember at one level, no scenery is blamed, and if you get every plain wall right, no forgetting is. | What the strip, the chart and the tables show. They're compared with answers that were worked out by hand. |
 | The results say no more than the stops do | A kind is said to fool you just when it has at least two stops and its average push is beyond two standard errors, and in that push's direction. No stop pushed you further than the "strongest push", and "forgetting, by the door" is your miss at stop 11. | The averages, the ± that's printed, and the words. |
-| The notebook keeps finished walks | It holds only finished walks, and adding one keeps the others. It's written only when you move on, or when you've said yes to erasing it. | That moving on saves each finished walk once and keeps the earlier ones, and that two tabs keep each other's walks (but see question 4). |
+| The notebook keeps finished walks | It holds only finished walks, and adding one keeps the others. It's written only when you move on, or when you've said yes to erasing it. | That moving on saves each finished walk once and keeps the earlier ones, and that two tabs keep each other's walks (but see Limits). |
 | The ember is in sight while you judge it | Nothing. | That the picture and the buttons fit the window together, in sizes drawn from 320 by 256 up. That the street and the strip come back after the browser's graphics restart. |
 
-The proofs are about calls that return, and don't rule out a panic. They stop at the files in site/src/rules/, apart from the two about erasing and saving, which rely on Stet's experimental model of a page. A saved notebook is checked against its rules at run time, as it's read, and one that breaks them is treated as empty (question 2).
+The proofs are about calls that return, and don't rule out a panic. They stop at the files in site/src/rules/, apart from the two about erasing and saving, which rely on Stet's experimental model of a page. A saved notebook is checked against its rules at run time, as it's read, and one that breaks them is treated as empty.
 
 ## The code
 - site/src/rules/ has the rules and their claims, with no vars or views.
