@@ -1,3 +1,4 @@
+import random
 import ./evidence { Verdict, gather }
 import ./samples { walk_of }
 
@@ -73,4 +74,42 @@ test "a player's true effects are found, though her memory fades by a level at e
     :looks_brighter, :looks_dimmer, :looks_brighter, :unclear, :unclear, :unclear,
   ]
   expect kinds.map(kind => gather(walks, kind).verdict()) == verdicts
+}
+
+fn is_told_she_is_fooled(walks: [Walk]) -> Bool {
+  kinds.any(kind => gather(walks, kind).verdict() is :looks_brighter | :looks_dimmer)
+}
+
+// The walks of 1,000 players whose matches scatter normally by 5 levels, at the plain walls too.
+// Each kind of scenery pushes them `strength` levels its usual way.
+fn simulate_players(walk_count: Size, strength: Int) -> List<List<Walk>> {
+  List.filled_by(1000, player => {
+    var rng = random.stream(1, player), walks = List<Walk>()
+    for _ in 0..walk_count {
+      scatter =
+        List.filled_by(11, _ => (5.0 * rng.normal()).round().to_int() else panic("it's small"))
+      luck = Luck { ..calm, tie_break: rng.below(1_000_000) }
+      walk = play(walks, luck, (background, index) => match background.seems {
+        :brighter => scatter[index] - strength
+        :unchanged => scatter[index]
+        :dimmer => scatter[index] + strength
+      })
+
+      walks.push(walk)
+    }
+
+    walks
+  })
+}
+
+test "fewer than 1 in 10 players whom no scenery affects are told that it does" {
+  set_time_limit(120s)
+  players = simulate_players(10, 0)
+  expect players.count(walks => is_told_she_is_fooled(walks[..3])) < 100
+  expect players.count(walks => is_told_she_is_fooled(walks)) < 100
+}
+
+test "more than 9 in 10 players whom scenery pushes 12 levels are told so after three walks" {
+  set_time_limit(120s)
+  expect simulate_players(3, 12).count(walks => is_told_she_is_fooled(walks)) > 900
 }
