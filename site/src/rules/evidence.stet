@@ -1,6 +1,6 @@
 // What her walks so far say about each kind of background, and which kind they say least about.
 import ./background { Background, kinds }
-import ./uncertainty { Variance, are_most_uncertain, is_as_uncertain, is_beyond_margin }
+import ./uncertainty { Variance, are_most_uncertain, is_as_uncertain, is_beyond }
 import ./walk { Walk }
 
 // The effect that was measured at each of her stops at one kind of background.
@@ -108,10 +108,10 @@ pub type Verdict = untried | unclear | looks_brighter | looks_dimmer
 // If a background makes the ember look brighter, she shades it, so its effect is negative. One stop
 // is never enough to go by.
 pub fn Evidence.verdict(self) -> Verdict {
-  spec is_clear = @effects.size >= 2 and is_beyond_margin(@effects)
+  spec is_firm = @effects.size >= 3 and is_beyond(@effects, 4)
   claim (result == :untried) == @effects.is_empty()
-  claim (result == :looks_brighter) == (is_clear and @effects.sum() < 0)
-  claim (result == :looks_dimmer) == (is_clear and @effects.sum() > 0)
+  claim (result == :looks_brighter) == (is_firm and @effects.sum() < 0)
+  claim (result == :looks_dimmer) == (is_firm and @effects.sum() > 0)
 
   if @effects.is_empty() { return :untried }
   if @effects.size < 2 or not uncertainty.stands_out(@effects) { return :unclear }

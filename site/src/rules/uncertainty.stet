@@ -24,9 +24,11 @@ pub spec fn is_as_uncertain(these: [Int], those: [Int]) -> Bool {
     >= scaled_variance(those) * fourth_power(these.size)
 }
 
-// Whether the mean is more than two standard errors from zero. Both sides are squared, and scaled.
-pub spec fn is_beyond_margin(pushes: [Int]) -> Bool {
-  pushes.sum() * pushes.sum() * pushes.size * pushes.size > 4 * scaled_variance(pushes)
+// Whether the mean is more than this many standard errors from zero. Both sides are squared, and
+// scaled.
+pub spec fn is_beyond(pushes: [Int], errors: Int) -> Bool {
+  pushes.sum() * pushes.sum() * pushes.size * pushes.size
+    > errors * errors * scaled_variance(pushes)
 }
 
 // The variance of the mean, in squared levels. It's kept as a fraction, since rounding would make
@@ -70,7 +72,7 @@ proof fn deviations_expand(pushes: [Int], count: Int, total: Int) {
 // This uses whole numbers, so a mean that's just at its margin isn't rounded past it.
 pub fn stands_out(pushes: [Int]) -> Bool {
   require not pushes.is_empty()
-  claim result == is_beyond_margin(pushes)
+  claim result == is_beyond(pushes, 2)
   claim if result { pushes.sum() != 0 }
 
   total = pushes.sum()
