@@ -14,7 +14,9 @@ It's written in Stet, whose pages are experimental.
 - **Forgetting** is your miss at the plain walls, which are stops 1, 6 and 11. Between two of them it's taken to change evenly, and is rounded to a whole level. On the walk that you're on, it's taken to have stayed as it was at your latest plain wall, until you've left the next. That stand-in only steers the choice of background, and is never shown or saved.
 - **A background's push** is your miss there, less the forgetting. It's negative if you left the ember dimmer, which means that the scenery made it look brighter.
 - **Uncertainty** is the variance of a kind's average push, over all your finished walks and the one that you're on. For n pushes it's (5² + Σ(push − average)²) / n². The 5 is an assumed scatter, which counts as one extra stop, so a lucky pair doesn't settle it. Kinds are compared without rounding. A kind that you've never met is the least certain of all, and chance breaks a tie. The same kind can come twice running.
-- **The ±** is two standard errors. It's rough, since stops that share a plain wall also share its error. The page says which way a kind fools you once it has two stops and the push is beyond the ±. Chance alone often does that.
+- **The ±** is four standard errors. It's rough, since stops that share a plain wall also share its error.
+- **A verdict** is firm once a kind has three stops and its average push is beyond the ±. Short of that, two stops and an average beyond half the ± give a hint, which "could be chance". "Beyond" is strict, and judged without rounding.
+- **False firm verdicts** were measured on 1,000 simulated players whom no scenery affects, and whose matches scatter normally by 5 levels. 2.8% had one after three walks, and 5.9% after ten. 14% saw one at some time in those ten walks, and 61% had a hint after three. When each kind pushed them 12 levels its usual way, 98% had a firm verdict after three walks.
 - **The notebook** keeps finished walks in this browser. A walk that's reloaded or given up isn't counted. "Start a new notebook" makes room for another player.
 
 ## Limits
@@ -35,7 +37,7 @@ It's written in Stet, whose pages are experimental.
 | Surroundings are generated, and push in different directions | The tone behind the ember is no lighter than the plain wall for three kinds, and no darker for the other three. Each kind has a tone, behind or beside the ember, that differs from the wall's by at least 40 out of 255. A stop keeps the seed that it's dealt. | That the tones beside the ember are dark or pale as each illusion needs, which is all that tells the two tiles apart. That the tones are painted, that each stop is dealt a new seed, and that the seed changes the picture. |
 | The next background is the least certain kind | A kind's evidence is the pushes at its own stops, on the earlier walks and this one. At each stop that isn't plain, no kind is more uncertain, by the formula above, than the one that's chosen. A tie is broken by counting round all the tied kinds, as far as a drawn number says. One that you haven't met comes before any that you have, and one whose pushes all agree is more certain than any with fewer stops. | That the page passes in your saved walks, and draws a fair number for each tie. |
 | A push is told apart from forgetting | The two add up to the miss. Between two plain stops that you've left, forgetting is the nearest whole level to the line between them. Past the latest, it's your miss there. What you do at other stops never moves it. If you leave every ember at one level, no scenery is blamed, and if you get every plain wall right, no forgetting is. | What the strip, the chart and the tables show. They're compared with answers that were worked out by hand. |
-| The results say no more than the stops do | A kind is said to fool you just when it has at least two stops and its average push is beyond two standard errors, and in that push's direction. No stop pushed you further than the "strongest push", and "forgetting, by the door" is your miss at stop 11. | The averages, the ± that's printed, and the words. |
+| The results say no more than the stops do | A kind gets a firm verdict just when it has at least three stops and its average push is beyond four standard errors. Failing that, it gets a hint just when it has at least two and the average is beyond two standard errors. Both are in that push's direction. No stop pushed you further than the "strongest push", and "forgetting, by the door" is your miss at stop 11. | The averages, the ± that's printed and drawn, and the words. That fewer than 1 in 10 of those simulated players have a false firm verdict after three walks, or after ten. |
 | The notebook keeps finished walks | It holds only finished walks, and adding one keeps the others. It's written only when you move on, or when you've said yes to erasing it. | That moving on saves each finished walk once and keeps the earlier ones, and that two tabs keep each other's walks (but see Limits). |
 | The ember is in sight while you judge it | Nothing. | That the picture and the buttons fit the window together, in sizes drawn from 320 by 256 up. That the street and the strip come back after the browser's graphics restart. |
 

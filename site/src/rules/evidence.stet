@@ -89,7 +89,11 @@ proof fn one_push_for_each_visit(walks: [Walk], kind: Background) {
   }
 }
 
-// `margin` is two standard errors, so the true effect is probably within that of `mean`.
+// The margin, in standard errors. It's wide because six kinds are judged after every walk, and
+// because stops that share a plain wall also share its error.
+const margin_errors = 4
+
+// The true effect is very probably within `margin` of `mean`.
 pub data Estimate { mean: F64, margin: F64 }
 
 pub fn Evidence.estimate(self) -> Estimate? {
@@ -99,21 +103,35 @@ pub fn Evidence.estimate(self) -> Estimate? {
   variance = Variance.of(@effects)
   Estimate {
     mean: F64(@effects.sum()) / F64(@effects.size),
-    margin: 2.0 * (F64(variance.over) / F64(variance.under)).sqrt(),
+    margin: F64(margin_errors) * (F64(variance.over) / F64(variance.under)).sqrt(),
   }
 }
 
-pub type Verdict = untried | unclear | looks_brighter | looks_dimmer
+pub type Verdict =
+  | untried
+  | unclear
+  | perhaps_brighter
+  | perhaps_dimmer
+  | looks_brighter
+  | looks_dimmer
 
-// If a background makes the ember look brighter, she shades it, so its effect is negative. One stop
-// is never enough to go by.
+// If a background makes the ember look brighter, she shades it, so its effect is negative.
 pub fn Evidence.verdict(self) -> Verdict {
   spec is_firm = @effects.size >= 3 and is_beyond(@effects, 4)
+  spec is_hint = not is_firm and @effects.size >= 2 and is_beyond(@effects, 2)
   claim (result == :untried) == @effects.is_empty()
   claim (result == :looks_brighter) == (is_firm and @effects.sum() < 0)
   claim (result == :looks_dimmer) == (is_firm and @effects.sum() > 0)
+  claim (result == :perhaps_brighter) == (is_hint and @effects.sum() < 0)
+  claim (result == :perhaps_dimmer) == (is_hint and @effects.sum() > 0)
 
   if @effects.is_empty() { return :untried }
-  if @effects.size < 2 or not uncertainty.stands_out(@effects) { return :unclear }
-  if @effects.sum() < 0 { :looks_brighter } else { :looks_dimmer }
+  is_shaded = @effects.sum() < 0
+  if @effects.size >= 3 and uncertainty.stands_out(@effects, margin_errors) {
+    if is_shaded { :looks_brighter } else { :looks_dimmer }
+  } else if @effects.size >= 2 and uncertainty.stands_out(@effects, margin_errors / 2) {
+    if is_shaded { :perhaps_brighter } else { :perhaps_dimmer }
+  } else {
+    :unclear
+  }
 }

@@ -12,25 +12,39 @@ test "evidence comes from every walk, with its own forgetting taken out" {
 
 test "an estimate has the mean, and a margin that narrows as stops agree" {
   expect in_alleys([]).estimate() is none
-  expect in_alleys([-8]).estimate() == Estimate { mean: -8.0, margin: 10.0 }
-  expect in_alleys([-8, -8]).estimate() == Estimate { mean: -8.0, margin: 5.0 }
+  expect in_alleys([-8]).estimate() == Estimate { mean: -8.0, margin: 20.0 }
+  expect in_alleys([-8, -8]).estimate() == Estimate { mean: -8.0, margin: 10.0 }
 }
 
-test "a verdict needs two stops, and an effect that's beyond the margin" {
+test "a firm verdict needs three stops, and an effect that's beyond the margin" {
+  expect in_alleys([-7, -7, -7]).verdict() == :looks_brighter
+  expect in_alleys([6, 6, 6, 6]).verdict() == :looks_dimmer
+  expect in_alleys([-5, -5, -5, -5]).verdict() == :perhaps_brighter
+  expect in_alleys([60, 60]).verdict() == :perhaps_dimmer
+}
+
+test "a hint needs two stops, and an effect that's beyond half the margin" {
   expect in_alleys([]).verdict() == :untried
   expect in_alleys([-30]).verdict() == :unclear
   expect in_alleys([-5, -5]).verdict() == :unclear
   expect in_alleys([-30, 10]).verdict() == :unclear
-  expect in_alleys([-6, -6]).verdict() == :looks_brighter
-  expect in_alleys([6, 6]).verdict() == :looks_dimmer
+  expect in_alleys([-6, -6]).verdict() == :perhaps_brighter
+  expect in_alleys([6, 6]).verdict() == :perhaps_dimmer
 }
 
 test "the verdict agrees with the mean and the margin that are shown" (samples: List<i8>) {
   evidence = in_alleys(samples.map(it => Int(it) % 20 - 5))
-  estimate = evidence.estimate() else return
-  if evidence.effects.size < 2 or estimate.mean.abs().is_near(estimate.margin, 1e-9) { return }
-  expect (evidence.verdict() == :looks_brighter) == (estimate.mean < -estimate.margin)
-  expect (evidence.verdict() == :looks_dimmer) == (estimate.mean > estimate.margin)
+  Estimate { mean, margin } = evidence.estimate() else return
+  if [margin, margin / 2.0].any(bar => mean.abs().is_near(bar, 1e-9)) { return }
+  expected: Verdict = match samples.size {
+    stops if stops >= 3 and mean < -margin => :looks_brighter
+    stops if stops >= 3 and mean > margin => :looks_dimmer
+    stops if stops >= 2 and mean < -margin / 2.0 => :perhaps_brighter
+    stops if stops >= 2 and mean > margin / 2.0 => :perhaps_dimmer
+    else => :unclear
+  }
+
+  expect evidence.verdict() == expected
 }
 
 test "kinds that haven't been tried are the least certain" {

@@ -17,3 +17,12 @@ pub fn walk_of(target: Target, levels: [Level], route: [Background] = kinds) -> 
 
   made
 }
+
+// A walk with no forgetting, whose first scenery is all of this kind and gives these pushes. The
+// rest of it is lamplit tiles, which don't move her.
+pub fn walk_pushed_by(kind: Background, pushes: [Int]) -> Walk {
+  require pushes.size <= 4
+
+  levels: List<Level> = [50] + pushes.map(push => Level(50 + push)) + List.filled(10 - pushes.size, Level(50))
+  walk_of(50, levels, route: List.filled(pushes.size, kind) + List.filled(8, Background.lamplit_tile))
+}

@@ -70,13 +70,13 @@ proof fn deviations_expand(pushes: [Int], count: Int, total: Int) {
 }
 
 // This uses whole numbers, so a mean that's just at its margin isn't rounded past it.
-pub fn stands_out(pushes: [Int]) -> Bool {
+pub fn stands_out(pushes: [Int], errors: Int) -> Bool {
   require not pushes.is_empty()
-  claim result == is_beyond(pushes, 2)
+  claim result == is_beyond(pushes, errors)
   claim if result { pushes.sum() != 0 }
 
   total = pushes.sum()
-  i128(total) * total * pushes.size > 4 * Variance.of(pushes).over
+  i128(total) * total * pushes.size > errors * errors * Variance.of(pushes).over
 }
 
 fn Variance.is_at_least(self, other: Variance) -> Bool {

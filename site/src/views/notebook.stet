@@ -26,10 +26,12 @@ const columns = [
 ]
 
 table verdict_text(verdict: Verdict) -> Str {
-  :untried        => "Not met yet"
-  :unclear        => "Can’t tell yet"
-  :looks_brighter => "It looks brighter, so you shade it"
-  :looks_dimmer   => "It looks dimmer, so you fan it"
+  :untried          => "Not met yet"
+  :unclear          => "Can’t tell yet"
+  :perhaps_brighter => "Perhaps brighter, but it could be chance"
+  :perhaps_dimmer   => "Perhaps dimmer, but it could be chance"
+  :looks_brighter   => "It looks brighter, so you shade it"
+  :looks_dimmer     => "It looks dimmer, so you fan it"
 }
 
 fn row_for(evidence: Evidence) -> Row {

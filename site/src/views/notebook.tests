@@ -1,7 +1,7 @@
 import json
 import test_tabs { BrowserTab, css, wait }
 import ../player { go, heading, open_game }
-import ../rules/samples { walk_of }
+import ../rules/samples { walk_of, walk_pushed_by }
 
 with test_tabs
 
@@ -22,18 +22,18 @@ test "the notebook has each background's push, and the next walk goes where it s
   tab = open_game(walks: [first])
   tab.click("Your last walk")
   expect rows(tab) == [
-    "Dark alley 2 −8.0 ± 5.7 It looks brighter, so you shade it",
-    "Lit doorway 2 0.0 ± 12.4 Can’t tell yet",
-    "Dark awning stripe 1 −5.0 ± 10.0 Can’t tell yet",
-    "Pale awning stripe 1 +5.0 ± 10.0 Can’t tell yet",
-    "Shadowed tile 1 −3.0 ± 10.0 Can’t tell yet",
-    "Lamplit tile 1 +3.0 ± 10.0 Can’t tell yet",
+    "Dark alley 2 −8.0 ± 11.5 Perhaps brighter, but it could be chance",
+    "Lit doorway 2 0.0 ± 24.7 Can’t tell yet",
+    "Dark awning stripe 1 −5.0 ± 20.0 Can’t tell yet",
+    "Pale awning stripe 1 +5.0 ± 20.0 Can’t tell yet",
+    "Shadowed tile 1 −3.0 ± 20.0 Can’t tell yet",
+    "Lamplit tile 1 +3.0 ± 20.0 Can’t tell yet",
   ]
 
-  // The widest interval reaches 15 levels, which is drawn 47% from the middle.
-  expect tab.attribute(css(".notebook tr:first-child circle"), "cx") == "24.9%"
+  // The widest interval reaches 25 levels, which is drawn 47% from the middle.
+  expect tab.attribute(css(".notebook tr:first-child circle"), "cx") == "35.0%"
   expect tab.attribute(css(".notebook tr:nth-child(4) .margin"), "x2") == "97.0%"
-  expect tab.attribute(css(".notebook tr:nth-child(4) .margin"), "x1") == "34.3%"
+  expect tab.attribute(css(".notebook tr:nth-child(4) .margin"), "x1") == "21.8%"
   expect tab.has_text(css(".next"), "will be the lit doorway, whose")
 
   go(tab, "Walk again")
@@ -47,7 +47,23 @@ test "the notebook adds up several walks" {
   tab = open_game(walks: [first, second])
   tab.click("Your last walk")
   expect tab.is_visible("Your eyes, after 2 walks") and tab.texts(css(".captions b"))[0] == "40"
-  expect rows(tab)[3] == "Pale awning stripe 9 +13.0 ± 2.2 It looks dimmer, so you fan it"
+  expect rows(tab)[3] == "Pale awning stripe 9 +13.0 ± 4.4 It looks dimmer, so you fan it"
+}
+
+test "each verdict is worded, beside the push and the ± that it goes by" {
+  (pushes, expected) = each(
+    ([-7, -7, -7][..], "−7.0 ± 6.7 It looks brighter, so you shade it"),
+    ([-6, -6, -6][..], "−6.0 ± 6.7 Perhaps brighter, but it could be chance"),
+    ([5, 5, 5, 5][..], "+5.0 ± 5.0 Perhaps dimmer, but it could be chance"),
+    ([6, 6, 6, 6][..], "+6.0 ± 5.0 It looks dimmer, so you fan it"),
+    ([-30][..], "−30.0 ± 20.0 Can’t tell yet"),
+    ([-20, -20][..], "−20.0 ± 10.0 Perhaps brighter, but it could be chance"),
+    ([5, 5][..], "+5.0 ± 10.0 Can’t tell yet"),
+    ([6, 6][..], "+6.0 ± 10.0 Perhaps dimmer, but it could be chance"),
+  )
+  tab = open_game(walks: [walk_pushed_by(:alley, pushes)])
+  tab.click("Your last walk")
+  expect rows(tab)[0] == "Dark alley {pushes.size} {expected}"
 }
 
 test "a walk is saved once, as soon as its last stop is accepted" {
