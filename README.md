@@ -16,7 +16,7 @@ It's written in Stet, whose pages are experimental.
 - **Uncertainty** is the variance of a kind's average push, over all your finished walks and the one that you're on. For n pushes it's (5² + Σ(push − average)²) / n². The 5 is an assumed scatter, which counts as one extra stop, so a lucky pair doesn't settle it. Kinds are compared without rounding. A kind that you've never met is the least certain of all, and chance breaks a tie. The same kind can come twice running.
 - **The ±** is four standard errors. It's rough, since stops that share a plain wall also share its error.
 - **A verdict** is firm once a kind has three stops and its average push is beyond the ±. Short of that, two stops and an average beyond half the ± give a hint, which "could be chance". "Beyond" is strict, and judged without rounding.
-- **False firm verdicts** were measured on 1,000 simulated players whom no scenery affects, and whose matches scatter normally by 5 levels. 2.8% had one after three walks, and 5.9% after ten. 14% saw one at some time in those ten walks, and 61% had a hint after three. When each kind pushed them 12 levels its usual way, 98% had a firm verdict after three walks.
+- **False firm verdicts** were measured on 1,000 simulated players whom no scenery affects, and whose matches scatter normally by 5 levels. 2.8% had one after three walks and 5.9% after ten, with a peak of 7.9% after six. 14% saw one at some time in those ten walks, and 61% had a hint after three. When each kind pushed them 12 levels its usual way, 98% had a firm verdict after three walks.
 - **The notebook** keeps finished walks in this browser. A walk that's reloaded or given up isn't counted. "Start a new notebook" makes room for another player.
 
 ## Limits

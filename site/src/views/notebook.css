@@ -5,3 +5,7 @@ circle { fill: var(--push); }
 
 /* The fourth column is the plot. */
 .notebook :global(th:nth-child(4)) { text-align: center; }
+
+/* The fifth is the verdict. A firm one has weight and an icon too, so color isn't needed to see it. */
+.notebook :global(td:nth-child(5)) { color: var(--muted-foreground); }
+.firm { display: flex; align-items: center; gap: 6px; color: var(--foreground); font-weight: 700; }

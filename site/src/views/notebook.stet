@@ -1,5 +1,6 @@
 // What all her walks together say about each kind of background.
 import fields
+import icons { Icon }
 import extra/data_table
 import widgets/dialog
 import ../game
@@ -8,7 +9,7 @@ import ../rules/evidence { Estimate, Evidence, Verdict, gather, least_certain }
 import ../rules/walk { Walk }
 import ../rules/wording { either, signed_mean }
 
-data Row { background: Text, stops: Int, mean: F64?, margin: F64?, verdict: Text }
+data Row { background: Text, stops: Int, mean: F64?, margin: F64?, verdict: Text, is_firm: Bool }
 Row is fields.Fields
 
 const columns = [
@@ -35,13 +36,14 @@ table verdict_text(verdict: Verdict) -> Str {
 }
 
 fn row_for(evidence: Evidence) -> Row {
-  estimate = evidence.estimate()
+  (estimate, verdict) = (evidence.estimate(), evidence.verdict())
   Row {
     background: evidence.background.label,
     stops: evidence.effects.size,
     mean: estimate?.mean,
     margin: estimate?.margin,
-    verdict: verdict_text(evidence.verdict()),
+    verdict: verdict_text(verdict),
+    is_firm: verdict is :looks_brighter | :looks_dimmer,
   }
 }
 
@@ -75,7 +77,7 @@ pub view NotebookPage(walks: List<Walk>) {
       <button class="ghost small" on.click={ask_to_erase()}>"Start a new notebook"</button>
     </header>
     <p>
-      "Each push is an average in levels, with forgetting taken out. The ± is a rough margin of doubt, which narrows as your stops agree."
+      "Each push is an average in levels, with forgetting taken out. The ± is a rough margin of doubt, which narrows as your stops agree. A “perhaps” is only a hint, and hints often vanish with more walks."
     </p>
     <data_table.Table table={@table} label="The effect of each background">
       view cell(row, field) {
@@ -86,6 +88,9 @@ pub view NotebookPage(walks: List<Walk>) {
             reach={@reach}
           />
           ("plot", _, _) => ""
+          ("verdict", _, _) if row.is_firm => <strong class="firm">
+            <Icon name={icons.eye}/>{row.verdict}
+          </strong>
           else => "{@table.cell_text(row, field)}"
         }
       }

@@ -64,6 +64,12 @@ test "each verdict is worded, beside the push and the ± that it goes by" {
   tab = open_game(walks: [walk_pushed_by(:alley, pushes)])
   tab.click("Your last walk")
   expect rows(tab)[0] == "Dark alley {pushes.size} {expected}"
+
+  // Only a firm verdict is in bold, with an icon.
+  marks = if expected.contains("It looks") { 1 } else { 0 }
+  expect tab.count(css(".notebook td strong")) == marks
+  expect tab.count(css(".notebook td strong svg")) == marks
+  expect tab.has_text(css(".notebook"), "hints often vanish with more walks")
 }
 
 test "a walk is saved once, as soon as its last stop is accepted" {
