@@ -3,15 +3,19 @@ import json
 import test_tabs { BrowserTab, TestColor, css, open_blank_tab, wait }
 import ./rules/coal { Coal }
 import ./rules/glow { Level, color }
+import ./rules/samples { notebook_text }
 import ./rules/walk { Walk }
 
 // `walks` are those that she has already finished.
 pub fn open_game(walks: List<Walk> = []) -> BrowserTab {
-  tab = open_blank_tab()
-  if not walks.is_empty() {
-    tab.store(:local, "notebook", "\{\"walks\":{json.encode(walks)}}")
-  }
+  if walks.is_empty() { return open_with_saved(none) }
+  open_with_saved(notebook_text(walks.map(walk => json.encode(walk))))
+}
 
+// `saved` is the text that the browser has for her notebook.
+pub fn open_with_saved(saved: Str?) -> BrowserTab {
+  tab = open_blank_tab()
+  if saved is some(text) { tab.store(:local, "notebook", text) }
   tab.visit("/")
   tab.set_frame_rate(10)
   tab
@@ -30,6 +34,13 @@ pub fn open_at_first_stop() -> BrowserTab {
   go(tab, "Borrow a coal")
   go(tab, "I’ll remember it")
   tab
+}
+
+pub fn walk_home(tab: BrowserTab) {
+  tab.set_frame_rate(2)
+  go(tab, "Borrow a coal")
+  go(tab, "I’ll remember it")
+  for _ in 0..11 { go(tab, "That’s the glow") }
 }
 
 // The street's color, this many pixels from the middle of the ember.

@@ -1,6 +1,6 @@
 import json
 import test_tabs { BrowserTab, css, wait }
-import ../player { go, heading, open_game }
+import ../player { go, heading, open_game, walk_home }
 import ../rules/samples { walk_of, walk_pushed_by }
 
 with test_tabs
@@ -10,13 +10,6 @@ with test_tabs
 const first = walk_of(50, [52, 42, 60, 47, 57, 52, 49, 55, 46, 44, 52])
 
 fn rows(tab: BrowserTab) -> List<Text> { tab.texts(css(".notebook tbody tr")) }
-
-fn walk_home(tab: BrowserTab) {
-  tab.set_frame_rate(2)
-  go(tab, "Borrow a coal")
-  go(tab, "I’ll remember it")
-  for _ in 0..11 { go(tab, "That’s the glow") }
-}
 
 test "the notebook has each background's push, and the next walk goes where it says" {
   tab = open_game(walks: [first])

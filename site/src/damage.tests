@@ -1,0 +1,77 @@
+// What the page does with a saved notebook that has been damaged.
+import json
+import test_tabs { BrowserTab, css }
+import ./player { go, heading, open_game, open_with_saved, walk_home }
+import ./rules/samples { notebook_text, walk_of }
+import ./rules/walk { Walk }
+
+with test_tabs
+
+const one_lost = "1 saved walk couldn’t be read, and isn’t counted."
+const two_lost = "2 saved walks couldn’t be read, and aren’t counted."
+const all_lost = "Your saved notebook couldn’t be read."
+
+// Each has pushes of its own, and is known by its glow, which is 40 more than its number.
+fn nth_walk(number: Int) -> Walk {
+  walk_of(40 + number, List.filled_by(11, stop => 40 + (number * stop) % 23))
+}
+
+fn nth_entry(number: Int) -> Text { json.encode(nth_walk(number)) }
+
+fn two_of_four_damaged() -> Text {
+  notebook_text(["7", nth_entry(2), nth_entry(3), json.encode(walk_of(44, [50; 10]))])
+}
+
+fn cut_off() -> Text { notebook_text([nth_entry(1), nth_entry(2)]).first_bytes(800) }
+
+fn notices(tab: BrowserTab) -> List<Text> { tab.texts(css(".damage")) }
+
+fn glow_lined_up(tab: BrowserTab) -> Text { tab.texts(css(".captions b"))[0] }
+
+test "one damaged walk among twenty is announced, and the others still count" {
+  set_time_limit(120s)
+  var sound = List.filled_by(20, at => nth_walk(at + 1))
+  var entries = sound.map(walk => json.encode(walk))
+  entries[7] = entries[7].replace(`"level":48`, `"level":101`)
+  sound.remove(7)
+  undamaged = open_game(walks: sound)
+  undamaged.click("Your last walk")
+  figures = undamaged.texts(css(".notebook, .stats, .chart"))
+  undamaged.close()
+
+  tab = open_with_saved(notebook_text(entries))
+  expect tab.is_visible("Your last walk") and notices(tab) == [one_lost]
+  tab.reload()
+  expect notices(tab) == [one_lost]
+  tab.click("Your last walk")
+  expect notices(tab) == [one_lost] and glow_lined_up(tab) == "60"
+  expect tab.is_visible("Your eyes, after 19 walks")
+  expect tab.texts(css(".notebook, .stats, .chart")) == figures
+
+  tab.reload()
+  walk_home(tab)
+  tab.click("Line them up")
+  expect tab.is_visible("Your eyes, after 20 walks") and notices(tab) == []
+  tab.reload()
+  expect notices(tab) == []
+  tab.click("Your last walk")
+  expect tab.is_visible("Your eyes, after 20 walks") and notices(tab) == []
+}
+
+test "if the last walk is damaged, the last sound one is shown" {
+  tab = open_with_saved(two_of_four_damaged())
+  expect notices(tab) == [two_lost]
+  tab.click("Your last walk")
+  expect notices(tab) == [two_lost] and glow_lined_up(tab) == "43"
+  expect tab.is_visible("Your eyes, after 2 walks")
+}
+
+test "a notebook that's cut off is announced, until she finishes a walk" {
+  set_time_limit(120s)
+  tab = open_with_saved(cut_off())
+  tab.reload()
+  expect notices(tab) == [all_lost] and not tab.is_visible("Your last walk")
+  walk_home(tab)
+  tab.click("Line them up")
+  expect tab.is_visible("Your eyes, after 1 walk") and notices(tab) == []
+}
