@@ -1,5 +1,6 @@
 // What the page does with a saved notebook that has been damaged.
 import json
+import random
 import test_tabs { BrowserTab, css }
 import ./player { go, heading, open_game, open_with_saved, walk_home }
 import ./rules/samples { notebook_text, walk_of }
@@ -74,4 +75,75 @@ test "a notebook that's cut off is announced, until she finishes a walk" {
   walk_home(tab)
   tab.click("Line them up")
   expect tab.is_visible("Your eyes, after 1 walk") and notices(tab) == []
+}
+
+// The ways that a saved walk can go wrong: as a whole, in a field's type, or by breaking a rule.
+fn damaged_forms(number: Int) -> List<Text> {
+  entry = nth_entry(number)
+  (target, level) = ("\"target\":{40 + number}", `"level":40`)
+  extra_stop = `,{"background":"alley","seed":0,"level":50}]`
+  [
+    "7",
+    "null",
+    "true",
+    `"walk"`,
+    "[]",
+    `{}`,
+    "[{entry}]",
+    json.quote(entry),
+    "[".repeat(500) + "]".repeat(500),
+    entry.replace(target, `"target":37`),
+    entry.replace(target, `"target":63`),
+    entry.replace(target, `"tarjet":50`),
+    entry.replace(target, "{target},\"target\":38"),
+    entry.replace(level, `"level":101`),
+    entry.replace(level, `"level":-1`),
+    entry.replace(level, `"level":40.5`),
+    entry.replace(level, `"level":1e999`),
+    entry.replace(level, `"level":99999999999999999999`),
+    entry.replace(level, `"level":"40"`),
+    entry.replace(level, `"level":null`),
+    entry.replace(`"seed":3,`, ""),
+    entry.replace(`"seed":3`, `"seed":1000000`),
+    entry.replace("alley", "attic"),
+    entry.replace("alley", `\ud800`),
+    entry.replace("alley", "plain"),
+    entry.replace("plain", "alley"),
+    entry.replace("]", extra_stop),
+    json.encode(walk_of(50, [50; 10])),
+    json.encode(Walk(50)),
+  ]
+}
+
+// All that the results say, once the page has been loaded with these entries, apart from the
+// notice.
+fn results_for(tab: BrowserTab, entries: [Text]) -> List<Text> {
+  tab.store(:local, "notebook", notebook_text(entries))
+  tab.reload()
+  if tab.is_visible("Your last walk") { tab.click("Your last walk") }
+  tab.texts(css(".doorstep > :not(.damage)"))
+}
+
+test "whatever is damaged, and wherever, the results are those of the sound walks alone" {
+  set_time_limit(300s)
+  var rng = random.new(1)
+  tab = open_game()
+  tab.set_frame_rate(1)
+  for form in damaged_forms(20) {
+    sound = List.filled_by(rng.below(5), _ => nth_entry(rng.below(20)))
+    damaged = [form] + rng.sample(damaged_forms(21), rng.below(2))
+    var entries = copy sound
+    for entry in damaged { entries.insert(rng.below(entries.size + 1), entry) }
+    expected = results_for(tab, sound)
+    expect notices(tab) == [] and expected.is_empty() == sound.is_empty()
+    expect results_for(tab, entries) == expected
+    expect notices(tab) == [if damaged.size == 1 { one_lost } else { two_lost }]
+  }
+}
+
+test "any text that isn't a list of walks is announced as an unread notebook" {
+  tab = open_with_saved(
+    each("", "null", "7", `{}`, `{"walks":null}`, `{"walks":{}}`, `{"walks":[]}x`)
+  )
+  expect notices(tab) == [all_lost] and not tab.is_visible("Your last walk")
 }
