@@ -77,6 +77,27 @@ test "a notebook that's cut off is announced, until she finishes a walk" {
   expect tab.is_visible("Your eyes, after 1 walk") and notices(tab) == []
 }
 
+test "the notice outlasts a walk that's given up, and a newcomer sees none" {
+  set_time_limit(120s)
+  expect notices(open_game()) == []
+  (saved, notice) = each((two_of_four_damaged(), two_lost), (cut_off(), all_lost))
+  tab = open_with_saved(saved)
+  for button in ["Borrow a coal", "I’ll remember it", "That’s the glow"] { go(tab, button) }
+  tab.click("Start over")
+  tab.click("Give it back")
+  expect notices(tab) == [notice] and tab.stored(:local, "notebook") == saved
+}
+
+test "a finished walk ends the notice, even if it can't be saved" {
+  set_time_limit(120s)
+  (saved, walks) = each((two_of_four_damaged(), "3 walks"), (cut_off(), "1 walk"))
+  tab = open_with_saved(saved)
+  tab.set_storage_full(true)
+  walk_home(tab)
+  tab.click("Line them up")
+  expect tab.is_visible("Your eyes, after {walks}") and notices(tab) == []
+}
+
 // The ways that a saved walk can go wrong: as a whole, in a field's type, or by breaking a rule.
 fn damaged_forms(number: Int) -> List<Text> {
   entry = nth_entry(number)

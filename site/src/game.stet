@@ -2,15 +2,19 @@
 import storage
 import ./rules/background { seed_count }
 import ./rules/glow { Tending }
-import ./rules/notebook { Notebook }
+import ./rules/notebook { Notebook, read_notebook }
 import ./rules/outing { Luck, Outing, strongest_gust, weakest_gust }
 import ./rules/walk { Target, Walk, brightest_target, dimmest_target }
 
 const walking_time = 1800ms
 const gesture_time = 250ms
 
-live notebook = storage.slot("notebook", Notebook())
+live notebook = storage.slot("notebook", Notebook(), from_text: read_notebook)
 pub live walks = @notebook.value.walks
+pub live damaged_count = @notebook.value.damaged_count
+
+// A finished walk ends this, even if it couldn't be saved over the unreadable text.
+pub live is_notebook_unreadable = @notebook.is_unreadable and @walks.is_empty()
 
 // This is none until she borrows a coal.
 pub var outing: Outing? = none

@@ -1,8 +1,9 @@
 // The ember can only be judged while its whole picture and the buttons are in sight together.
+import json
 import random { Rng }
 import test_tabs { BrowserTab, css }
-import ./player { go, open_game }
-import ./rules/samples { walk_of }
+import ./player { go, open_game, open_with_saved }
+import ./rules/samples { notebook_text, walk_of }
 
 with test_tabs
 
@@ -41,6 +42,27 @@ test "in any window, the picture, the heading and the buttons are in sight all t
     }
 
     go(tab, button)
+  }
+}
+
+test "in any window, a notice of damage is in sight, with the picture and the buttons" {
+  set_time_limit(120s)
+  var rng = random.new(3)
+  tab = open_with_saved(notebook_text(["7", "7", json.encode(walk_of(50, [50; 11]))]))
+  tab.set_frame_rate(1)
+  tightest = [(320, 256), (560, 256), (320, 540), (861, 540)]
+  for (width, height) in List.filled_by(40, _ => any_window(edit rng)) + tightest {
+    tab.resize(width, height)
+    expect is_in_sight(
+      tab,
+      "header button, canvas.street, h2, .damage, .buttons button",
+      width,
+      height,
+    )
+
+    // The words can scroll, but the notice shows without that.
+    (notice, words) = (tab.bounding_box(css(".damage")), tab.bounding_box(css(".prompt")))
+    expect notice.y + notice.height <= words.y + words.height
   }
 }
 

@@ -23,8 +23,13 @@ pub fn walk_of(target: Target, levels: [Level], route: [Background] = kinds) -> 
 pub fn walk_pushed_by(kind: Background, pushes: [Int]) -> Walk {
   require pushes.size <= 4
 
-  levels: List<Level> = [50] + pushes.map(push => Level(50 + push)) + List.filled(10 - pushes.size, Level(50))
-  walk_of(50, levels, route: List.filled(pushes.size, kind) + List.filled(8, Background.lamplit_tile))
+  levels: List<Level> =
+    [50] + pushes.map(push => Level(50 + push)) + List.filled(10 - pushes.size, Level(50))
+  walk_of(
+    50,
+    levels,
+    route: List.filled(pushes.size, kind) + List.filled(8, Background.lamplit_tile),
+  )
 }
 
 // A notebook as it's saved. Each entry is the JSON of one walk, or whatever has taken its place.

@@ -25,6 +25,8 @@
   .controls { flex-direction: column; align-items: stretch; text-align: center; }
   .prompt { min-height: 84px; }
   .prompt h2 { font-size: 1.25rem; }
+  /* Smaller words leave room for a notice of damage. */
+  .prompt :global(.damage) ~ p { font-size: 0.88rem; }
   .buttons { display: grid; grid-template-columns: 1fr 1fr; }
   .buttons .primary { grid-column: 1 / -1; }
   .tend { min-width: 0; }

@@ -5,6 +5,7 @@ import ../game
 import ../rules/glow { Tending, is_at_limit }
 import ../rules/outing { Outing }
 import ../rules/walk { Stop, stop_count }
+import ./damage_notice { DamageNotice }
 
 const time_before_repeat = 350ms
 const time_between_repeats = 60ms
@@ -19,6 +20,7 @@ pub const commands: List<Command<Tending>> = [
 pub view Welcome() {
   <div class="controls">
     <div class="prompt">
+      <DamageNotice/>
       <h2>"This coal never changes. Does it look that way?"</h2>
       <p>
         "Your stove has gone out. Borrow a coal, learn its glow, and keep it just that bright through {stop_count} stops in the rain. Then see what the street did to your eyes."

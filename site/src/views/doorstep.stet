@@ -7,6 +7,7 @@ import ../rules/walk { Walk }
 import ../rules/wording { signed }
 import ./chart { Chart }
 import ./close_look { CloseLook }
+import ./damage_notice { DamageNotice }
 import ./ember_row { EmberRow }
 import ./notebook { NotebookPage }
 import ./stop_table { StopTable }
@@ -19,6 +20,7 @@ pub view Doorstep(walk: Walk) {
       <h2 tabindex="-1" autofocus>{@summary.headline()}</h2>
       <button class="primary" on.click={game.borrow_coal()}>"Walk again"</button>
     </div>
+    <DamageNotice/>
     <Strip walk={walk}/>
     <Figures walk={walk} summary={@summary}/>
     <StopTable walk={walk}/>
