@@ -1,8 +1,8 @@
 // What the page does with a saved notebook that has been damaged.
 import json
 import random
-import test_tabs { BrowserTab, css }
-import ./player { go, heading, open_game, open_with_saved, walk_home }
+import test_tabs { BrowserTab, TabStorageArea, css }
+import ./player { go, open_game, open_with_saved, walk_home }
 import ./rules/samples { notebook_text, walk_of }
 import ./rules/walk { Walk }
 
@@ -167,4 +167,29 @@ test "any text that isn't a list of walks is announced as an unread notebook" {
     each("", "null", "7", `{}`, `{"walks":null}`, `{"walks":{}}`, `{"walks":[]}x`)
   )
   expect notices(tab) == [all_lost] and not tab.is_visible("Your last walk")
+}
+
+// Each key, in any area, whose text has any part of a walk in it.
+fn keys_with_walks(tab: BrowserTab) -> List<Text> {
+  TabStorageArea.all.flat_map(area => tab.stored_keys(area).filter(key => {
+    (tab.stored(area, key) else panic("it was listed")).contains("level")
+  }))
+}
+
+test "erasing removes the copy that an earlier version left, and declining removes nothing" {
+  older = notebook_text([nth_entry(9)])
+  tab = open_with_saved(two_of_four_damaged())
+  tab.store(:local, "notebook.unread", older)
+  tab.click("Your last walk")
+  tab.click("Start a new notebook")
+  tab.click("Cancel")
+  expect tab.stored(:local, "notebook") == two_of_four_damaged()
+  expect tab.stored(:local, "notebook.unread") == older and notices(tab) == [two_lost]
+
+  tab.click("Start a new notebook")
+  tab.click("Erase")
+  expect keys_with_walks(tab) == [] and notices(tab) == []
+  tab.reload()
+  expect tab.is_visible("Borrow a coal") and not tab.is_visible("Your last walk")
+  expect notices(tab) == []
 }
