@@ -193,3 +193,38 @@ test "erasing removes the copy that an earlier version left, and declining remov
   expect tab.is_visible("Borrow a coal") and not tab.is_visible("Your last walk")
   expect notices(tab) == []
 }
+
+test "whatever the browser holds when she erases, it keeps no walk, and loses nothing else" {
+  set_time_limit(300s)
+  sound = notebook_text([nth_entry(1)])
+  from_newer_version = sound.replace(`"target"`, `"weather":"rain","target"`)
+  saved = each(sound, two_of_four_damaged(), cut_off(), from_newer_version)
+  tab = open_with_saved(sound)
+  tab.click("Your last walk")
+  tab.store(:local, "notebook", saved, is_heard: each(true, false))
+  tab.store(:local, "notebooks", "another page’s")
+  if each(false, true) {
+    for key in ["notebook.unread", "notebook.replaced"] { tab.store(:local, key, sound) }
+  }
+
+  tab.set_storage_full(each(false, true))
+  tab.click("Start a new notebook")
+  tab.click("Erase")
+  expect keys_with_walks(tab) == [] and tab.stored(:local, "notebooks") == "another page’s"
+  expect notices(tab) == [] and not tab.is_visible("Your last walk")
+  tab.reload()
+  expect keys_with_walks(tab) == [] and notices(tab) == []
+}
+
+test "a walk that couldn't be saved is erased too, and doesn't come back with the next" {
+  set_time_limit(180s)
+  tab = if each(false, true) { open_with_saved(cut_off()) } else { open_game() }
+  tab.set_storage_full(true)
+  walk_home(tab)
+  for button in ["Line them up", "Start a new notebook", "Erase"] { tab.click(button) }
+  expect keys_with_walks(tab) == [] and notices(tab) == [] and not tab.is_visible("Your last walk")
+  tab.set_storage_full(false)
+  walk_home(tab)
+  tab.click("Line them up")
+  expect tab.is_visible("Your eyes, after 1 walk")
+}
