@@ -17,8 +17,8 @@ It's written in Stet, whose pages are experimental.
 - **The ±** is four standard errors. It's rough, since stops that share a plain wall also share its error.
 - **A verdict** is firm once a kind has three stops and its average push is beyond the ±. Short of that, two stops and an average beyond half the ± give a hint, which "could be chance". "Beyond" is strict, and judged without rounding.
 - **False firm verdicts** were measured on 1,000 simulated players whom no scenery affects, and whose matches scatter normally by 5 levels. 2.8% had one after three walks and 5.9% after ten, with a peak of 7.9% after six. 14% saw one at some time in those ten walks, and 61% had a hint after three. When each kind pushed them 12 levels its usual way, 98% had a firm verdict after three walks.
-- **The notebook** keeps finished walks in this browser. A walk that's reloaded or given up isn't counted. "Start a new notebook" makes room for another player.
-- **A damaged walk,** which can't be read or breaks a rule, is left out whole, and the sound ones count in their order. If the saved text isn't a list of walks at all, the notebook is empty. The first screen and the results say so, until you next finish a walk or erase the notebook.
+- **The notebook** keeps finished walks in this browser. A walk that's reloaded or given up isn't counted. "Start a new notebook" makes room for another player, and erases every copy.
+- **A damaged walk,** which can't be read or breaks a rule, is left out whole, and the sound ones count in their order. If the saved text isn't a list of walks at all, the notebook is empty. The first screen and the results say so, until you next finish a walk or erase the notebook. That walk's save sets the damaged text aside, under "notebook.replaced" or "notebook.unread", which the page never reads.
 
 ## Limits
 - This is a game, and not a calibrated experiment. Levels aren't equal steps of light, and the ember turns yellower as it brightens. The backgrounds follow known illusions, but their strength here hasn't been measured on people.
@@ -41,9 +41,10 @@ It's written in Stet, whose pages are experimental.
 | The results say no more than the stops do | A kind gets a firm verdict just when it has at least three stops and its average push is beyond four standard errors. Failing that, it gets a hint just when it has at least two and the average is beyond two standard errors. Both are in that push's direction. No stop pushed you further than the "strongest push", and "forgetting, by the door" is your miss at stop 11. | The averages, the ± that's printed and drawn, and the words. That fewer than 1 in 10 of those simulated players have a false firm verdict after three walks, or after ten. |
 | The notebook keeps finished walks | It holds only finished walks, and adding one keeps the others. It's written only when you move on, or when you've said yes to erasing it. | That moving on saves each finished walk once and keeps the earlier ones, and that two tabs keep each other's walks (but see Limits). |
 | A damaged walk costs no sound one | Of a damaged list's entries, just those that spell a finished walk within the rules are kept, unchanged and in order. The rest are counted as damaged. | That the saved text is split into those entries, and that an undamaged one is read whole. That every figure, and the next background, is as for the sound walks alone. The notice, and when it goes. |
+| Erasing leaves no walk in the browser | Erasing asks the browser to remove "notebook", and every key that begins with "notebook.". | That no stored text then holds a walk, whether the notebook was sound, damaged or unreadable, and even if storage is full. That declining removes nothing. |
 | The ember is in sight while you judge it | Nothing. | That the picture and the buttons fit the window together, in sizes drawn from 320 by 256 up. That the street and the strip come back after the browser's graphics restart. |
 
-The proofs are about calls that return, and don't rule out a panic. They stop at the files in site/src/rules/, apart from the two about erasing and saving, which rely on Stet's experimental model of a page. Each saved walk is checked against its rules at run time, as it's read.
+The proofs are about calls that return, and don't rule out a panic. They stop at the files in site/src/rules/, apart from those about erasing and saving, which rely on Stet's experimental model of a page. Each saved walk is checked against its rules at run time, as it's read.
 
 ## The code
 - site/src/rules/ has the rules and their claims, with no vars or views.

@@ -200,6 +200,7 @@ test "whatever the browser holds when she erases, it keeps no walk, and loses no
   from_newer_version = sound.replace(`"target"`, `"weather":"rain","target"`)
   saved = each(sound, two_of_four_damaged(), cut_off(), from_newer_version)
   tab = open_with_saved(sound)
+  tab.set_frame_rate(1)
   tab.click("Your last walk")
   tab.store(:local, "notebook", saved, is_heard: each(true, false))
   tab.store(:local, "notebooks", "another page’s")

@@ -9,7 +9,9 @@ import ./rules/walk { Target, Walk, brightest_target, dimmest_target }
 const walking_time = 1800ms
 const gesture_time = 250ms
 
-live notebook = storage.slot("notebook", Notebook(), from_text: read_notebook)
+const notebook_key = "notebook"
+
+live notebook = storage.slot(notebook_key, Notebook(), from_text: read_notebook)
 pub live walks = @notebook.value.walks
 pub live damaged_count = @notebook.value.damaged_count
 
@@ -65,7 +67,19 @@ pub fn give_up() {
 
 pub fn show_last_walk() { @lined_up = @walks.last() }
 
+// A save keeps any text that it would lose, under a key such as "notebook.unread". So every key
+// goes before the empty notebook is saved. Removing them works even when storage is full.
 pub fn erase_notebook() {
+  claim last Storage.keys(:local) returned keys and every key in keys {
+    if key == "notebook" or key.starts_with("notebook.") { Storage.set(:local, key, none) called }
+  }
+
+  for key in Storage.keys(:local) {
+    if key == notebook_key or key.starts_with("{notebook_key}.") {
+      _ = Storage.set(:local, key, none)
+    }
+  }
+
   @notebook.set(Notebook())
   @lined_up = none
 }
