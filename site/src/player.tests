@@ -36,9 +36,9 @@ pub fn open_at_first_stop() -> BrowserTab {
   tab
 }
 
-pub fn walk_home(tab: BrowserTab) {
+pub fn walk_home(tab: BrowserTab, start: Str = "Borrow a coal") {
   tab.set_frame_rate(2)
-  go(tab, "Borrow a coal")
+  go(tab, start)
   go(tab, "I’ll remember it")
   for _ in 0..11 { go(tab, "That’s the glow") }
 }

@@ -142,3 +142,20 @@ test "if the walk can't be saved, she still sees it, and it still counts for now
   tab.click("Line them up")
   expect tab.count(css(".captions li")) == 12 and tab.is_visible("Your eyes, after 1 walk")
 }
+
+test "erased walks aren't brought back by another tab, whose last save had failed" {
+  set_time_limit(180s)
+  (eraser, other) = (open_game(walks: [first]), open_game())
+  eraser.click("Your last walk")
+  other.set_storage_full(true)
+  walk_home(other)
+  other.click("Line them up")
+  expect other.is_visible("Your eyes, after 2 walks")
+
+  eraser.click("Start a new notebook")
+  eraser.click("Erase")
+  other.set_storage_full(false)
+  walk_home(other, start: "Walk again")
+  other.click("Line them up")
+  expect other.texts(css(".notebook h3")) == ["Your eyes, after 1 walk"]
+}
