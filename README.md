@@ -39,9 +39,9 @@ It's written in Stet, whose pages are experimental.
 | The next background is the least certain kind | A kind's evidence is the pushes at its own stops, on the earlier walks and this one. At each stop that isn't plain, no kind is more uncertain, by the formula above, than the one that's chosen. A tie is broken by counting round all the tied kinds, as far as a drawn number says. One that you haven't met comes before any that you have, and one whose pushes all agree is more certain than any with fewer stops. | That the page passes in your saved walks, and draws a fair number for each tie. |
 | A push is told apart from forgetting | The two add up to the miss. Between two plain stops that you've left, forgetting is the nearest whole level to the line between them. Past the latest, it's your miss there. What you do at other stops never moves it. If you leave every ember at one level, no scenery is blamed, and if you get every plain wall right, no forgetting is. | What the strip, the chart and the tables show. They're compared with answers that were worked out by hand. |
 | The results say no more than the stops do | A kind gets a firm verdict just when it has at least three stops and its average push is beyond four standard errors. Failing that, it gets a hint just when it has at least two and the average is beyond two standard errors. Both are in that push's direction. No stop pushed you further than the "strongest push", and "forgetting, by the door" is your miss at stop 11. | The averages, the ± that's printed and drawn, and the words. That fewer than 1 in 10 of those simulated players have a false firm verdict after three walks, or after ten. |
-| The notebook keeps finished walks | It holds only finished walks, and adding one keeps the others. It's written only when you move on, or when you've said yes to erasing it. | That moving on saves each finished walk once and keeps the earlier ones, and that two tabs keep each other's walks (but see Limits). |
+| The notebook keeps finished walks | It holds only finished walks, and adding one keeps the others. It's written only when you move on, when you've said yes to erasing it, or by a tab that has found it empty. | That moving on saves each finished walk once and keeps the earlier ones, and that two tabs keep each other's walks (but see Limits). |
 | A damaged walk costs no sound one | Of a damaged list's entries, just those that spell a finished walk within the rules are kept, unchanged and in order. The rest are counted as damaged. | That the saved text is split into those entries, and that an undamaged one is read whole. That every figure, and the next background, is as for the sound walks alone. The notice, and when it goes. |
-| Erasing leaves no walk in the browser | Erasing asks the browser to remove "notebook", and every key that begins with "notebook.". | That no stored text then holds a walk, whether the notebook was sound, damaged or unreadable, and even if storage is full. That declining removes nothing. |
+| Erasing leaves no walk in the browser | Erasing asks the browser to remove "notebook", and every key that begins with "notebook.". | That no stored text then holds a walk, whether the notebook was sound, damaged or unreadable, and even if storage is full. That declining removes nothing, and that a tab whose save had failed drops its walks when it hears of the erasing. |
 | The ember is in sight while you judge it | Nothing. | That the picture and the buttons fit the window together, in sizes drawn from 320 by 256 up. That the street and the strip come back after the browser's graphics restart. |
 
 The proofs are about calls that return, and don't rule out a panic. They stop at the files in site/src/rules/, apart from those about erasing and saving, which rely on Stet's experimental model of a page. Each saved walk is checked against its rules at run time, as it's read.

@@ -6,10 +6,10 @@ import ./views/controls { Controls, Welcome }
 import ./views/doorstep { Doorstep }
 import ./views/street { Street }
 
-// The eraser needs a yes, and only moving on writes the notebook besides. That moving on keeps the
-// earlier walks is only tested.
+// The eraser needs a yes. Besides that, the notebook is written only by moving on, and to follow
+// another tab's erasing. That moving on keeps the earlier walks is only tested.
 claim before game.erase_notebook() { dialog.confirm returned true }
-claim never uses Storage.set except [game.erase_notebook, game.move_on]
+claim never uses Storage.set except [game.erase_notebook, game.follow_erasing, game.move_on]
 
 action ask_to_give_up() {
   skip if running

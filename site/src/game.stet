@@ -1,4 +1,5 @@
 // The game's state, and all that the player can do to it.
+import json
 import storage
 import ./rules/background { seed_count }
 import ./rules/glow { Tending }
@@ -10,6 +11,7 @@ const walking_time = 1800ms
 const gesture_time = 250ms
 
 const notebook_key = "notebook"
+const empty_notebook = json.encode(Notebook())
 
 live notebook = storage.slot(notebook_key, Notebook(), from_text: read_notebook)
 pub live walks = @notebook.value.walks
@@ -82,6 +84,21 @@ pub fn erase_notebook() {
 
   @notebook.set(Notebook())
   @lined_up = none
+}
+
+// After a failed save, the slot holds on to its whole notebook, to save it later. That mustn't undo
+// another tab's erasing.
+live other_tabs = storage.watch(notebook_key, on.outside_change: follow_erasing())
+
+pub fn follow_erasing() {
+  // It writes only once it has found the saved notebook empty.
+  claim before Storage.set(_, _, _) {
+    any Storage.get(_, key) returned text { key == notebook_key and (text is none or text == empty_notebook) }
+  }
+
+  if not @notebook.has_failed { return }
+  saved = Storage.get(:local, notebook_key)
+  if saved is none or saved == empty_notebook { @notebook.set(Notebook()) }
 }
 
 action walk() {

@@ -141,6 +141,9 @@ test "if the walk can't be saved, she still sees it, and it still counts for now
   walk_home(tab)
   tab.click("Line them up")
   expect tab.count(css(".captions li")) == 12 and tab.is_visible("Your eyes, after 1 walk")
+  tab.hide()
+  tab.show()
+  expect tab.is_visible("Your eyes, after 1 walk")
 }
 
 test "erased walks aren't brought back by another tab, whose last save had failed" {
