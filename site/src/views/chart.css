@@ -24,6 +24,7 @@ circle.left { fill: white; stroke: var(--background); stroke-width: 2; }
 }
 
 .legend li { display: flex; align-items: center; gap: 8px; margin: 0; }
+.legend .directions { display: none; }
 i { width: 12px; height: 12px; border-radius: 2px; forced-color-adjust: none; }
 i.forgetting { background: var(--forgetting); }
 i.push { background: var(--push); }
@@ -31,6 +32,7 @@ i.left { background: white; border-radius: 50%; box-shadow: 0 0 0 2px var(--back
 
 @media (max-width: 860px) {
   tspan { display: none; }
+  .legend .directions { display: block; width: 100%; }
   .figure { font-size: 0.78rem; }
   .legend { justify-content: start; }
 }

@@ -44,6 +44,8 @@ pub view Chart(walk: Walk) {
     }
   </svg>
   <ul class="legend">
+    // In a narrow window, the axis has room only for its arrows.
+    <li class="directions">"↑ Up is brighter, and ↓ down is dimmer"</li>
     <li><i class="forgetting"></i>"Forgetting, measured at the plain walls"</li>
     <li><i class="push"></i>"The scenery’s push, on top of that"</li>
     <li><i class="left"></i>"Where you left the ember"</li>

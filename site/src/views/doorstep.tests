@@ -82,6 +82,16 @@ test "the chart stands each push on the forgetting at that stop" {
   expect tab.texts(css(".captions li"))[3] == "70 Doorway"
 }
 
+test "the chart says in words which way is brighter, however narrow the window" {
+  tab = open_doorstep()
+  for width in [320, 390, 860, 861, 1280] {
+    tab.resize(width, 800)
+    is_narrow = width <= 860
+    expect tab.is_visible("↑ Up is brighter, and ↓ down is dimmer") == is_narrow
+    expect tab.is_visible(css(".axis tspan", text: "brighter")) != is_narrow
+  }
+}
+
 test "the figures and the table agree with the walk" {
   tab = open_doorstep()
   expect heading(tab) == "The stove catches, with a little coaxing."
