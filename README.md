@@ -12,7 +12,7 @@ It's written in Stet, whose pages are experimental.
 
 ## How it measures
 - **Forgetting** is your miss at the plain walls, which are stops 1, 6 and 11. Between two of them it's taken to change evenly, and is rounded to a whole level. On the walk that you're on, it's taken to have stayed as it was at your latest plain wall, until you've left the next. That stand-in only steers the choice of background, and is never shown or saved.
-- **A background's push** is your miss there, less the forgetting. It's negative if you left the ember dimmer, which means that the scenery made it look brighter.
+- **A background's push** is your miss there, less the forgetting. It's negative if you left the ember dimmer, which means that the scenery made it look brighter. "A second look" says whether a push went the way that its illusion usually pushes.
 - **Uncertainty** is the variance of a kind's average push, over all your finished walks and the one that you're on. For n pushes it's (5² + Σ(push − average)²) / n². The 5 is an assumed scatter, which counts as one extra stop, so a lucky pair doesn't settle it. Kinds are compared without rounding. A kind that you've never met is the least certain of all, and chance breaks a tie. The same kind can come twice running.
 - **The ±** is four standard errors. It's rough, since stops that share a plain wall also share its error.
 - **A verdict** is firm once a kind has three stops and its average push is beyond the ±. Short of that, two stops and an average beyond half the ± give a hint, which "could be chance". "Beyond" is strict, and judged without rounding.

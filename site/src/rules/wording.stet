@@ -1,4 +1,5 @@
 // How figures are put into words.
+import ./background { Background }
 
 // These use a true minus sign, and give zero no sign.
 pub fn signed(levels: Int) -> Text { "{sign(levels)}{levels.abs()}" }
@@ -12,10 +13,16 @@ fn sign(number: Int) -> Str {
   if number < 0 { "−" } else if number > 0 { "+" } else { "" }
 }
 
-pub fn push_sentence(effect: Int) -> Text {
+pub fn push_sentence(background: Background, effect: Int) -> Text {
   if effect == 0 { return "It didn’t move you at all." }
   way = if effect > 0 { "brighter" } else { "dimmer" }
-  "You left it {effect.abs().with_noun("level", "levels")} {way} than forgetting explains."
+  left = "You left it {effect.abs().with_noun("level", "levels")} {way} than forgetting explains."
+
+  // An ember that looks brighter gets shaded, so the usual push is against the way that it seems.
+  is_usually_shaded = background.seems == :brighter
+  usual = if is_usually_shaded { "looks brighter gets shaded" } else { "looks duller gets fanned" }
+  relation = if (effect < 0) == is_usually_shaded { "the way" } else { "the opposite of the way" }
+  "{left} That’s {relation} that this illusion usually pushes: an ember that {usual}."
 }
 
 pub fn either(choices: [Text]) -> Text {
@@ -24,6 +31,10 @@ pub fn either(choices: [Text]) -> Text {
 }
 
 expect either(["a"]) == "a" and either(["a", "b", "c"]) == "a, b or c"
-expect push_sentence(-1) == "You left it 1 level dimmer than forgetting explains."
+expect push_sentence(:alley, 0) == "It didn’t move you at all."
+
+expect push_sentence(:alley, -1)
+  == "You left it 1 level dimmer than forgetting explains. That’s the way that this illusion usually pushes: an ember that looks brighter gets shaded."
+
 expect [signed(-3), signed(0), signed(12)] == ["−3", "0", "+12"]
 expect [signed_mean(-0.04), signed_mean(-0.5), signed_mean(11.666)] == ["0.0", "−0.5", "+11.7"]

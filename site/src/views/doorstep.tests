@@ -1,7 +1,8 @@
 import test_tabs { BrowserTab, TestColor, css, wait }
 import ../player { go, heading, level_of, level_shown, open_game, set_level }
+import ../rules/background { Background }
 import ../rules/coal { Coal }
-import ../rules/samples { walk_of }
+import ../rules/samples { walk_of, walk_pushed_by }
 
 with test_tabs
 
@@ -135,4 +136,26 @@ test "the second look begins at the strongest push, and shows the same ember twi
   expect tab.has_text(css(".close-look"), "You left it 10 levels dimmer than forgetting explains.")
   expect tab.texts(css(".close-look li"))
     == ["The coal you borrowed: 50", "The ember you left: 40", "The very same pixels: 40"]
+}
+
+test "the second look says whether a push went the way that the illusion usually pushes" {
+  set_time_limit(120s)
+  (kind, usual_push) = each(
+    (Background.alley, -9),
+    (Background.dark_stripe, -9),
+    (Background.shadowed_tile, -9),
+    (Background.doorway, 9),
+    (Background.pale_stripe, 9),
+    (Background.lamplit_tile, 9),
+  )
+  why = if usual_push < 0 { "looks brighter gets shaded" } else { "looks duller gets fanned" }
+  usually = "that this illusion usually pushes: an ember that {why}."
+  words = css(".close-look > p")
+  tab = open_game(walks: [walk_pushed_by(kind, [usual_push, -usual_push, 0])])
+  tab.click("Your last walk")
+  expect tab.has_text(words, "That’s the way {usually}")
+  tab.type("Stop to look at", "Stop 3: {kind.label}")
+  expect tab.has_text(words, "That’s the opposite of the way {usually}")
+  tab.type("Stop to look at", "Stop 4: {kind.label}")
+  expect tab.texts(words)[0].ends_with("It didn’t move you at all.")
 }
