@@ -51,6 +51,6 @@ The proofs are about calls that return, and don't rule out a panic. They stop at
 - site/src/game.stet has the state, and app.stet the page's frame.
 - site/src/paint/ paints on the canvas, and site/src/views/ has the markup.
 - site/src/screen/ has the tests that read screenshots. They start a small PNG decoder, so without `--scripts` they don't run, and `stet test` calls its result inconclusive.
-- test/ has two scripts that drive Chromium itself, for a graphics restart and a high-contrast theme, which a page test can't cause.
+- test/ has scripts that drive Chromium itself, for a graphics restart, a high-contrast theme, and a damaged notebook of 9,000 walks, which nearly fills its storage.
 
 It uses Stet's look, icons, dialog, shortcuts and data table. It has no slider, on purpose, since a thumb's position would give the level away. The stop for "A second look" is picked by a plain select, because eight tabs wouldn't fit a phone, and its options need none of the markup that widgets/menus adds.

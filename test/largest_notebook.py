@@ -1,0 +1,28 @@
+#!/usr/bin/env python3
+# A damaged notebook that nearly fills the browser's storage, so there's no room for a copy of it.
+from support.chromium import open_game, press, until
+
+ENLARGE = """{
+  const walks = Array(9000).fill(JSON.parse(localStorage.notebook).walks[0])
+  walks[8999] = 7
+  localStorage.notebook = JSON.stringify({walks})
+}"""
+
+
+def see(game, words):
+    until(f"the page says {words}", lambda: words in (game.evaluate("document.body?.innerText") or ""))
+
+
+with open_game() as game:
+    see(game, "Your last walk")
+    game.call("Page.addScriptToEvaluateOnNewDocument", source=ENLARGE)
+    game.call("Page.reload")
+    see(game, "1 saved walk couldn’t be read")
+    for button in ["Borrow a coal", "I’ll remember it"] + 11 * ["That’s the glow"] + ["Line them up"]:
+        press(game, button)
+    see(game, "Your eyes, after")
+    assert game.evaluate("JSON.parse(localStorage.notebook).walks.filter(it => it.stops).length") == 9000
+    press(game, "Start a new notebook")
+    press(game, "Erase")
+    see(game, "Borrow a coal")
+    assert "level" not in game.evaluate("JSON.stringify([localStorage, sessionStorage])")
