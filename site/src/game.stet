@@ -93,7 +93,9 @@ live other_tabs = storage.watch(notebook_key, on.outside_change: follow_erasing(
 pub fn follow_erasing() {
   // It writes only once it has found the saved notebook empty.
   claim before Storage.set(_, _, _) {
-    any Storage.get(_, key) returned text { key == notebook_key and (text is none or text == empty_notebook) }
+    any Storage.get(_, key) returned text {
+      key == notebook_key and (text is none or text == empty_notebook)
+    }
   }
 
   if not @notebook.has_failed { return }

@@ -38,7 +38,9 @@ pub view CloseLook(walk: Walk, first: Size) {
         }
       </select>
     </header>
-    <p>"{explanation(@stop.background)} {push_sentence(@stop.background, walk.reading(@chosen).effect)}"</p>
+    <p>
+      "{explanation(@stop.background)} {push_sentence(@stop.background, walk.reading(@chosen).effect)}"
+    </p>
     <EmberRow
       key={@chosen}
       class="triptych"
