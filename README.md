@@ -17,13 +17,22 @@ It's written in Stet, whose pages are experimental.
 - **The ±** is four standard errors. It's rough, since stops that share a plain wall also share its error.
 - **A verdict** is firm once a kind has three stops and its average push is beyond the ±. Short of that, two stops and an average beyond half the ± give a hint, which "could be chance". "Beyond" is strict, and judged without rounding.
 - **False firm verdicts** were measured on 1,000 simulated players whom no scenery affects, and whose matches scatter normally by 5 levels. 2.8% had one after three walks and 5.9% after ten, with a peak of 7.9% after six. 14% saw one at some time in those ten walks, and 61% had a hint after three. When each kind pushed them 12 levels its usual way, 98% had a firm verdict after three walks.
-- **The notebook** keeps finished walks in this browser. A walk that's reloaded or given up isn't counted. "Start a new notebook" makes room for another player, and erases every copy.
-- **A damaged walk,** which can't be read or breaks a rule, is left out whole, and the sound ones count in their order. If the saved text isn't a list of walks at all, the notebook is empty. The first screen and the results say so, until you next finish a walk or erase the notebook. That walk's save sets the damaged text aside, under "notebook.replaced" or "notebook.unread", which the page never reads.
+
+## Walkers
+- **Each walker has a notebook** of her finished walks, which is kept in this browser. Her figures, verdicts and backgrounds come from it alone. A walk that's reloaded or given up isn't counted. A newcomer is "Me", and so is the owner of a notebook from before there were walkers.
+- **The button with her name,** on the first screen and the results, opens the list where walkers are chosen, added, renamed and removed. Adding one chooses her. Each tab keeps its own choice, and a freshly loaded page has the one that was made last.
+- **A name** is trimmed of any Unicode space, has 1 to 20 code points, and differs from the others, ignoring the case of A to Z. There are 30 walkers at most. Adding, renaming or removing is also refused if the browser won't save it. A walk that can't be saved still counts in its tab, and goes with the next save.
+- **A walk belongs to whoever borrowed the coal.** If another tab removes her, it ends there, and the page says that it isn't counted.
+- **"Compare eyes"** ranks everyone who has finished a walk by her best, which has the lowest average miss, judged without rounding. Ties share a rank, in the order that they were added. A walk that strictly beats all her earlier ones is "Your best walk yet", unless it's her first.
+- **"Remove"** takes her name and walks out of the browser, along with all the text that was set aside. A tab that had her chosen moves to the earliest walker left, or to a fresh "Me". **"Erase everyone"** leaves only a fresh "Me". Both ask first.
+- **A damaged walk,** which can't be read or breaks a rule, is left out whole, and the sound ones count in their order. If a walker's notebook isn't a list of walks at all, it's empty, and if none of the saved text can be read, there's only "Me". Her first screen and results say so, until she next finishes a walk. The next save sets damaged or older text aside, under "notebook.replaced" or "notebook.unread", which the page never reads.
+- **A damaged name,** which can't be read, breaks a rule or repeats an earlier one, becomes the first of "Walker 1", "Walker 2" and so on that nobody has. She keeps her walks. If saved text has more than 30 walkers, they're all kept, and no more can be added.
 
 ## Limits
 - This is a game, and not a calibrated experiment. Levels aren't equal steps of light, and the ember turns yellower as it brightens. The backgrounds follow known illusions, but their strength here hasn't been measured on people.
 - A reload drops the walk that you're on, without asking.
-- If two tabs finish at almost the same instant, one of their walks may be lost.
+- If two tabs save within a few milliseconds of each other, one of their changes may be lost.
+- A tab whose save had failed can miss an erasing or a removal, if it's frozen just then.
 - Where a canvas isn't a whole number of pixels tall, the browser may repeat or drop one row of the ember's pixels.
 - It has been tried only in Chromium.
 
