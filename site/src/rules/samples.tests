@@ -1,6 +1,7 @@
 // Walks for tests to use.
 import ./background { Background, kinds }
 import ./glow { Level }
+import ./household { Household }
 import ./walk { Stop, Target, Walk, is_plain_stop }
 
 // A walk on which the ember was left at these levels. Its scenery goes round `route` in order.
@@ -34,3 +35,20 @@ pub fn walk_pushed_by(kind: Background, pushes: [Int]) -> Walk {
 
 // A notebook as it's saved. Each entry is the JSON of one walk, or whatever has taken its place.
 pub fn notebook_text(entries: [Text]) -> Text { "\{\"walks\":[{entries.join(",")}]}" }
+
+// Her misses add up to 51. The alley pushes her −8 twice, and the doorway +12 twice.
+pub const walk_p = walk_of(50, [50, 42, 62, 47, 54, 50, 48, 52, 42, 62, 50])
+
+// Her misses add up to 16. The alley pushes her +8 and then −8.
+pub const walk_q = walk_of(50, [50, 58, 50, 50, 50, 50, 50, 50, 42, 50, 50])
+
+// The first is renamed from "Me". Each one's id is her place in the list, from 0.
+pub fn household_of(walkers: [(Str, List<Walk>)]) -> Household {
+  var household = Household()
+  for id, (name, walks) in walkers {
+    if id == 0 { household.rename(id, name) } else { household.add(id, name) }
+    for walk in walks { household.record(id, walk) }
+  }
+
+  household
+}
