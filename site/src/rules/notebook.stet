@@ -1,23 +1,39 @@
-// The walks that this player has finished, oldest first.
+// The walks that one walker has finished, oldest first.
 import json { Json, RawJson }
 import ./walk { Walk }
 
-// `damaged_count` is how many saved walks were left out when it was read.
-pub type Notebook { pub readonly walks: List<Walk>, pub readonly damaged_count: Size = 0 }
+// Since her last walk, `damaged_count` saved walks have been left out, or the whole notebook has if
+// it `is_unreadable`. Those two are saved, so that her notice outlasts another walker's save.
+pub type Notebook {
+  pub readonly walks: List<Walk>,
+  pub readonly damaged_count: Size = 0,
+  pub readonly is_unreadable: Bool = false,
+}
   claim every walk in @walks { walk.is_home() }
 
-pub Notebook is Json { skip damaged_count }
+pub Notebook is Json
 
 // A saved notebook whose walks are still text, so that each can be judged by itself.
 data Entries is Json { walks: List<RawJson> }
 
+// The rest of it is read apart, so that damage there costs no walk.
+data EarlierDamage is Json { damaged_count: u32 = 0, is_unreadable: Bool = false }
+
 pub fn Notebook.new() -> Notebook { Notebook { walks: [] } }
+
+pub fn Notebook.unreadable() -> Notebook { Notebook { walks: [], is_unreadable: true } }
 
 // This is none if the text isn't a list of walks at all.
 pub fn read_notebook(saved: Str) -> Notebook? {
   if json.try_decode<Notebook>(saved) is some(undamaged) { return undamaged }
   entries = try json.try_decode<Entries>(saved)
-  keep_sound_walks(entries.walks.map(entry => Text(entry.text())))
+  sound = keep_sound_walks(entries.walks.map(entry => Text(entry.text())))
+  earlier = json.try_decode<EarlierDamage>(saved) else return sound
+  Notebook {
+    ..sound,
+    damaged_count: sound.damaged_count + earlier.damaged_count,
+    is_unreadable: earlier.is_unreadable,
+  }
 }
 
 fn keep_sound_walks(entries: [Text]) -> Notebook {
@@ -39,12 +55,13 @@ fn sound_walk(entry: Str) -> Walk? {
   if walk.is_home() { walk } else { none }
 }
 
-// The damaged walks aren't saved again, so a new walk ends the notice about them.
+// A new walk ends the notice about damage.
 pub fn Notebook.add(edit self, walk: Walk) {
   claim @walks == if walk.is_home() { old @walks + [walk] } else { old @walks }
   claim @damaged_count == if walk.is_home() { 0 } else { old @damaged_count }
+  claim @is_unreadable == (old @is_unreadable and not walk.is_home())
 
   if not walk.is_home() { return }
   @walks.push(walk)
-  @damaged_count = 0
+  (@damaged_count, @is_unreadable) = (0, false)
 }
