@@ -21,8 +21,8 @@ with open_game() as game:
     for button in ["Borrow a coal", "I’ll remember it"] + 11 * ["That’s the glow"] + ["Line them up"]:
         press(game, button)
     see(game, "Your eyes, after")
-    assert game.evaluate("JSON.parse(localStorage.notebook).walks.filter(it => it.stops).length") == 9000
-    press(game, "Start a new notebook")
-    press(game, "Erase")
+    assert game.evaluate("JSON.parse(localStorage.notebook).walkers[0].notebook.walks.length") == 9000
+    press(game, "Erase everyone")
+    press(game, "Erase", within="dialog")
     see(game, "Borrow a coal")
     assert "level" not in game.evaluate("JSON.stringify([localStorage, sessionStorage])")

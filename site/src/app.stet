@@ -2,14 +2,15 @@
 import widgets/dialog
 import widgets/shortcuts
 import ./game
+import ./saving
 import ./views/controls { Controls, Welcome }
 import ./views/doorstep { Doorstep }
 import ./views/street { Street }
 
-// The eraser needs a yes. Besides that, the notebook is written only by moving on, and to follow
-// another tab's erasing. That moving on keeps the earlier walks is only tested.
-claim before game.erase_notebook() { dialog.confirm returned true }
-claim never uses Storage.set except [game.erase_notebook, game.follow_erasing, game.move_on]
+// The eraser needs a yes. Besides that, the household is written only by moving on, and to follow
+// another tab. That those keep the earlier walks is only tested.
+claim before saving.erase_everyone() { dialog.confirm returned true }
+claim never uses Storage.set except [saving.erase_everyone, saving.follow_other_tabs, game.move_on]
 
 action ask_to_give_up() {
   skip if running

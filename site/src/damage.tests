@@ -181,12 +181,12 @@ test "erasing removes the copy that an earlier version left, and declining remov
   tab = open_with_saved(two_of_four_damaged())
   tab.store(:local, "notebook.unread", older)
   tab.click("Your last walk")
-  tab.click("Start a new notebook")
+  tab.click("Erase everyone")
   tab.click("Cancel")
   expect tab.stored(:local, "notebook") == two_of_four_damaged()
   expect tab.stored(:local, "notebook.unread") == older and notices(tab) == [two_lost]
 
-  tab.click("Start a new notebook")
+  tab.click("Erase everyone")
   tab.click("Erase")
   expect keys_with_walks(tab) == [] and notices(tab) == []
   tab.reload()
@@ -209,7 +209,7 @@ test "whatever the browser holds when she erases, it keeps no walk, and loses no
   }
 
   tab.set_storage_full(each(false, true))
-  tab.click("Start a new notebook")
+  tab.click("Erase everyone")
   tab.click("Erase")
   expect keys_with_walks(tab) == [] and tab.stored(:local, "notebooks") == "another page’s"
   expect notices(tab) == [] and not tab.is_visible("Your last walk")
@@ -222,7 +222,7 @@ test "a walk that couldn't be saved is erased too, and doesn't come back with th
   tab = if each(false, true) { open_with_saved(cut_off()) } else { open_game() }
   tab.set_storage_full(true)
   walk_home(tab)
-  for button in ["Line them up", "Start a new notebook", "Erase"] { tab.click(button) }
+  for button in ["Line them up", "Erase everyone", "Erase"] { tab.click(button) }
   expect keys_with_walks(tab) == [] and notices(tab) == [] and not tab.is_visible("Your last walk")
   tab.set_storage_full(false)
   walk_home(tab)

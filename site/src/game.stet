@@ -1,24 +1,23 @@
 // The game's state, and all that the player can do to it.
-import json
 import storage
 import ./rules/background { seed_count }
 import ./rules/glow { Tending }
-import ./rules/notebook { Notebook, read_notebook }
+import ./rules/household { WalkerId }
 import ./rules/outing { Luck, Outing, strongest_gust, weakest_gust }
 import ./rules/walk { Target, Walk, brightest_target, dimmest_target }
+import ./saving
 
 const walking_time = 1800ms
 const gesture_time = 250ms
 
-const notebook_key = "notebook"
-const empty_notebook = json.encode(Notebook())
+// Only `turn_to` changes this, and that ends any walk. So a walk is always its borrower's.
+var chosen: WalkerId = saving.household.walkers[0].id
 
-live notebook = storage.slot(notebook_key, Notebook(), from_text: read_notebook)
-pub live walks = @notebook.value.walks
-pub live damaged_count = @notebook.value.damaged_count
+pub live walker = saving.household.walker_or_earliest(@chosen)
+pub live walks = @walker.notebook.walks
 
-// A finished walk ends this, even if it couldn't be saved over the unreadable text.
-pub live is_notebook_unreadable = @notebook.is_unreadable and @walks.is_empty()
+// Whether the latest walk was cut short, because another tab removed its walker.
+pub var is_walk_uncounted = false
 
 // This is none until she borrows a coal.
 pub var outing: Outing? = none
@@ -36,7 +35,7 @@ pub live can_tend = @outing?.place is some(:stop(_)) and not @is_walking
 
 pub fn borrow_coal() {
   if @is_walking { return }
-  @lined_up = none
+  (@lined_up, @is_walk_uncounted) = (none, false)
   @outing = Outing(roll_target())
   walk()
 }
@@ -57,7 +56,7 @@ pub fn move_on() {
   }
 
   current.move_on(@walks, roll())
-  if current.place is :door { @notebook.change(it => it.add(current.walk)) }
+  if current.place is :door { saving.record(@chosen, current.walk) }
   @outing = current
   walk()
 }
@@ -69,38 +68,28 @@ pub fn give_up() {
 
 pub fn show_last_walk() { @lined_up = @walks.last() }
 
-// A save keeps any text that it would lose, under a key such as "notebook.unread". So every key
-// goes before the empty notebook is saved. Removing them works even when storage is full.
-pub fn erase_notebook() {
-  claim last Storage.keys(:local) returned keys and every key in keys {
-    if key == "notebook" or key.starts_with("notebook.") { Storage.set(:local, key, none) called }
-  }
-
-  for key in Storage.keys(:local) {
-    if key == notebook_key or key.starts_with("{notebook_key}.") {
-      _ = Storage.set(:local, key, none)
-    }
-  }
-
-  @notebook.set(Notebook())
-  @lined_up = none
+// This leads to her first screen.
+fn turn_to(id: WalkerId) {
+  if @outing is not none { @is_walk_uncounted = true }
+  give_up()
+  (@chosen, @lined_up) = (id, none)
 }
 
-// After a failed save, the slot holds on to its whole notebook, to save it later. That mustn't undo
-// another tab's erasing.
-live other_tabs = storage.watch(notebook_key, on.outside_change: follow_erasing())
+fn turn_to_earliest() { turn_to(saving.household.walkers[0].id) }
 
-pub fn follow_erasing() {
-  // It writes only once it has found the saved notebook empty.
-  claim before Storage.set(_, _, _) {
-    any Storage.get(_, key) returned text {
-      key == notebook_key and (text is none or text == empty_notebook)
-    }
-  }
+task follow_removal {
+  run while not saving.household.has(@chosen)
 
-  if not @notebook.has_failed { return }
-  saved = Storage.get(:local, notebook_key)
-  if saved is none or saved == empty_notebook { @notebook.set(Notebook()) }
+  turn_to_earliest()
+}
+
+live other_tabs =
+  storage.watch(saving.key, on.outside_change: if saving.follow_other_tabs() { turn_to_earliest() })
+
+pub fn erase_everyone() {
+  saving.erase_everyone()
+  @is_walk_uncounted = false
+  turn_to_earliest()
 }
 
 action walk() {

@@ -2,6 +2,7 @@
 import json
 import test_tabs
 import ./player { go, heading, level_shown, open_game }
+import ./rules/household { Household }
 import ./rules/samples { walk_of }
 
 const roll_count = 6000
@@ -80,7 +81,8 @@ test "each stop of each walk has its own seed and its own gust" with test_tabs {
     go(tab, "Line them up")
   }
 
-  saved = json.decode<Notebook>(tab.stored(:local, "notebook") else panic("it was saved")).walks
+  stored = tab.stored(:local, "notebook") else panic("it was saved")
+  saved = json.decode<Household>(stored).walkers[0].notebook.walks
   expect Set.of(saved.flat_map(it => it.stops.map(stop => stop.seed))).size == 22
 
   // She tended nothing, so each ember is as the weather left it.

@@ -71,9 +71,9 @@ def until(what, holds):
         time.sleep(0.2)
 
 
-def press(browser, label):
+def press(browser, label, within="body"):
     until(f"{label} is pressed", lambda: browser.evaluate(f"""{{
-      const controls = [...document.querySelectorAll('button:enabled, label')]
+      const controls = [...document.querySelectorAll('{within} :is(button:enabled, label)')]
       const control = controls.find(it => it.innerText.startsWith('{label}'))
       control?.click()
       control !== undefined

@@ -5,7 +5,7 @@ import ../game
 import ../rules/glow { Tending, is_at_limit }
 import ../rules/outing { Outing }
 import ../rules/walk { Stop, stop_count }
-import ./damage_notice { DamageNotice }
+import ./damage_notice { DamageNotice, RemovalNotice }
 
 const time_before_repeat = 350ms
 const time_between_repeats = 60ms
@@ -20,6 +20,7 @@ pub const commands: List<Command<Tending>> = [
 pub view Welcome() {
   <div class="controls">
     <div class="prompt">
+      <RemovalNotice/>
       <DamageNotice/>
       <h2>"This coal never changes. Does it look that way?"</h2>
       <p>
@@ -27,7 +28,10 @@ pub view Welcome() {
       </p>
     </div>
     <div class="buttons">
-      <button class="primary" autofocus on.click={game.borrow_coal()}>"Borrow a coal"</button>
+      // An Enter that was meant for the walk that has just ended mustn't start another walker's.
+      <button class="primary" autofocus={not game.is_walk_uncounted} on.click={game.borrow_coal()}>
+        "Borrow a coal"
+      </button>
     </div>
   </div>
 }

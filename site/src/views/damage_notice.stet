@@ -1,11 +1,21 @@
-// Says what couldn't be read of the saved notebook, if anything.
+// Says which walks aren't counted, if any.
 import icons { Icon }
 import ../game
 
 pub view DamageNotice() {
-  if notice(game.is_notebook_unreadable, game.damaged_count) is some(words) {
-    <p class="damage" role="status"><Icon name={icons.triangle_alert}/>{words}</p>
+  if notice(game.walker.notebook.is_unreadable, game.walker.notebook.damaged_count) is some(words) {
+    <Warning words={words}/>
   }
+}
+
+pub view RemovalNotice() {
+  if game.is_walk_uncounted {
+    <Warning words="This walker was removed, so the walk isn’t counted."/>
+  }
+}
+
+view Warning(words: Str) {
+  <p class="damage" role="status"><Icon name={icons.triangle_alert}/>{words}</p>
 }
 
 table notice(is_unreadable: Bool, damaged_count: Size) -> Text? {

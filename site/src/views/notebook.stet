@@ -55,14 +55,14 @@ fn coming_next(candidates: [Background]) -> Text {
 action ask_to_erase() {
   skip if running
 
-  detail = "Every walk so far will be erased, so that someone else can play."
+  detail = "Every walker and every walk will be erased from this browser."
   if await dialog.confirm(
-    "Start a new notebook?",
+    "Erase everyone?",
     detail: detail,
     accept: "Erase",
     is_destructive: true,
   ) {
-    game.erase_notebook()
+    game.erase_everyone()
   }
 }
 
@@ -74,7 +74,7 @@ pub view NotebookPage(walks: List<Walk>) {
   <section class="notebook">
     <header>
       <h3>"Your eyes, after {walks.size.with_noun("walk", "walks")}"</h3>
-      <button class="ghost small" on.click={ask_to_erase()}>"Start a new notebook"</button>
+      <button class="ghost small" on.click={ask_to_erase()}>"Erase everyone"</button>
     </header>
     <p>
       "Each push is an average in levels, with forgetting taken out. The ± is a rough margin of doubt, which narrows as your stops agree. A “perhaps” is only a hint, and hints often vanish with more walks."

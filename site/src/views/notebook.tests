@@ -106,23 +106,23 @@ test "a walk that's left unfinished isn't saved" {
   expect tab.is_visible("Borrow a coal") and not tab.is_visible("Your last walk")
 }
 
-test "a new notebook is started only after a yes" {
+test "everyone is erased only after a yes" {
   tab = open_game(walks: [first])
   tab.click("Your last walk")
-  tab.click("Start a new notebook")
+  tab.click("Erase everyone")
   tab.press("escape")
   expect tab.is_visible("Your eyes, after 1 walk")
-  tab.click("Start a new notebook")
+  tab.click("Erase everyone")
   tab.click("Erase")
   tab.reload()
   expect tab.is_visible("Borrow a coal") and not tab.is_visible("Your last walk")
 }
 
-test "the doorstep still shows if another tab erases the notebook" {
+test "the doorstep gives way to the first screen if the saved text is cleared" {
   tab = open_game(walks: [first])
   tab.click("Your last walk")
   tab.store(:local, "notebook", none)
-  expect rows(tab)[0] == "Dark alley 0 Not met yet" and tab.count(css(".captions li")) == 12
+  expect tab.is_visible("Borrow a coal") and not tab.is_visible("Your last walk")
 }
 
 test "a damaged notebook doesn't stop the game" {
@@ -155,10 +155,25 @@ test "erased walks aren't brought back by another tab, whose last save had faile
   other.click("Line them up")
   expect other.is_visible("Your eyes, after 2 walks")
 
-  eraser.click("Start a new notebook")
+  eraser.click("Erase everyone")
   eraser.click("Erase")
   other.set_storage_full(false)
-  walk_home(other, start: "Walk again")
+  walk_home(other)
   other.click("Line them up")
   expect other.texts(css(".notebook h3")) == ["Your eyes, after 1 walk"]
+}
+
+test "a walk that's under way when another tab erases everyone isn't the fresh Me's" {
+  set_time_limit(120s)
+  (eraser, other) = (open_game(walks: [first]), open_game())
+  for button in ["Borrow a coal", "I’ll remember it"] { go(other, button) }
+  eraser.set_storage_full(each(false, true))
+  for button in ["Your last walk", "Erase everyone", "Erase"] { eraser.click(button) }
+  other.press("enter")
+  expect other.is_visible("This walker was removed, so the walk isn’t counted.")
+  expect other.is_visible("Borrow a coal") and not other.is_visible("Your last walk")
+  expect eraser.count(css(".damage")) == 0
+  go(other, "Borrow a coal")
+  for button in ["Start over", "Give it back"] { other.click(button) }
+  expect other.count(css(".damage")) == 0
 }
