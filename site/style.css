@@ -56,6 +56,17 @@ canvas.street { height: min(100dvh - 240px, 640px); }
   h1 { font-size: 1.15rem; }
 }
 
+/* On a phone, the walker's buttons have a row of their own, which the picture makes room for. */
+@media (width <= 640px) and (height >= 540px) {
+  main > header:has(.walker-bar) { gap: 0; padding-block: 10px 6px; }
+  main:has(.walker-bar) canvas.street { height: min(100dvh - 340px, 115vw, 640px); }
+}
+
+/* In the smallest windows they take the title's place. */
+@media (width <= 640px) and (height < 540px) {
+  main:has(.walker-bar) h1 { position: absolute; clip-path: inset(50%); }
+}
+
 @media (height < 540px) {
   main { padding-bottom: 8px; }
   main > header { min-height: 44px; }

@@ -6,11 +6,22 @@ import ./saving
 import ./views/controls { Controls, Welcome }
 import ./views/doorstep { Doorstep }
 import ./views/street { Street }
+import ./views/walker_bar { WalkerBar }
 
-// The eraser needs a yes. Besides that, the household is written only by moving on, and to follow
-// another tab. That those keep the earlier walks is only tested.
+// The eraser needs a yes.
 claim before saving.erase_everyone() { dialog.confirm returned true }
-claim never uses Storage.set except [saving.erase_everyone, saving.follow_other_tabs, game.move_on]
+
+// Nothing else writes to the browser. That these start from what's saved is only tested.
+claim never uses Storage.set except [
+  game.choose,
+  saving.add_walker,
+  saving.erase_everyone,
+  saving.follow_other_tabs,
+  saving.record,
+  saving.rename_walker,
+]
+
+claim never uses saving.record except [game.move_on]
 
 action ask_to_give_up() {
   skip if running
@@ -49,8 +60,8 @@ view Page() {
       <h1>"Carry the Ember Home"</h1>
       if game.outing?.place is some(:lender | :stop(_)) {
         <button class="ghost small" on.click={ask_to_give_up()}>"Start over"</button>
-      } else if game.outing is none and game.lined_up is none and not game.walks.is_empty() {
-        <button class="ghost small" on.click={game.show_last_walk()}>"Your last walk"</button>
+      } else if game.outing is none {
+        <WalkerBar/>
       }
     </header>
     if game.lined_up is some(walk) {

@@ -2,7 +2,7 @@
 import storage
 import ./rules/background { seed_count }
 import ./rules/glow { Tending }
-import ./rules/household { WalkerId }
+import ./rules/household { WalkerId, first_id }
 import ./rules/outing { Luck, Outing, strongest_gust, weakest_gust }
 import ./rules/walk { Target, Walk, brightest_target, dimmest_target }
 import ./saving
@@ -10,8 +10,10 @@ import ./saving
 const walking_time = 1800ms
 const gesture_time = 250ms
 
+live chosen_last = storage.slot("walker", first_id)
+
 // Only `turn_to` changes this, and that ends any walk. So a walk is always its borrower's.
-var chosen: WalkerId = saving.household.walkers[0].id
+var chosen: WalkerId = @chosen_last.value
 
 pub live walker = saving.household.walker_or_earliest(@chosen)
 pub live walks = @walker.notebook.walks
@@ -73,6 +75,12 @@ fn turn_to(id: WalkerId) {
   if @outing is not none { @is_walk_uncounted = true }
   give_up()
   (@chosen, @lined_up) = (id, none)
+}
+
+pub fn choose(id: WalkerId) {
+  if id != @chosen { turn_to(id) }
+  @is_walk_uncounted = false
+  @chosen_last.set(id)
 }
 
 fn turn_to_earliest() { turn_to(saving.household.walkers[0].id) }

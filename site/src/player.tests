@@ -3,13 +3,18 @@ import json
 import test_tabs { BrowserTab, TestColor, css, open_blank_tab, wait }
 import ./rules/coal { Coal }
 import ./rules/glow { Level, color }
-import ./rules/samples { notebook_text }
+import ./rules/samples { household_of, notebook_text }
 import ./rules/walk { Walk }
 
 // `walks` are those that she has already finished.
 pub fn open_game(walks: List<Walk> = []) -> BrowserTab {
   if walks.is_empty() { return open_with_saved(none) }
   open_with_saved(notebook_text(walks.map(walk => json.encode(walk))))
+}
+
+// Each has a name, and the walks that she has finished. The first is chosen.
+pub fn open_household(walkers: [(Str, List<Walk>)]) -> BrowserTab {
+  open_with_saved(json.encode(household_of(walkers)))
 }
 
 // `saved` is the text that the browser has for her notebook.
@@ -77,4 +82,35 @@ pub fn set_level(tab: BrowserTab, level: Level) {
   for _ in 0..change.abs() {
     tab.press(if change > 0 { "up" } else { "down" })
   }
+}
+
+pub fn who(tab: BrowserTab) -> Text { tab.texts(css(".who bdi"))[0] }
+
+pub fn open_walkers(tab: BrowserTab) { tab.click(css(".who")) }
+
+// Each one's name and count of walks, as in "Ana 2 walks".
+pub fn walkers_listed(tab: BrowserTab) -> List<Text> {
+  open_walkers(tab)
+  listed = tab.texts(css(".choice"))
+  tab.click("Close")
+  listed
+}
+
+pub fn choose(tab: BrowserTab, name: Str) {
+  open_walkers(tab)
+  tab.click("Choose {name}")
+}
+
+pub fn add_walker(tab: BrowserTab, name: Str) {
+  open_walkers(tab)
+  tab.type("Add a walker", name)
+  tab.click("Add")
+}
+
+// This leaves the list open.
+pub fn rename(tab: BrowserTab, name: Str, new_name: Str) {
+  open_walkers(tab)
+  tab.click("Rename {name}")
+  tab.type("New name", new_name)
+  tab.press("enter")
 }

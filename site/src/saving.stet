@@ -1,6 +1,6 @@
 // The household, as this browser keeps it for all its tabs.
 import storage
-import ./rules/household { Household, WalkerId, read_household }
+import ./rules/household { Household, Refusal, WalkerId, read_household }
 import ./rules/notebook { Notebook }
 import ./rules/walk { Walk }
 
@@ -40,6 +40,28 @@ fn save(changed: Household) {
 pub fn record(borrower: WalkerId, walk: Walk) {
   @unsaved.push((borrower, walk))
   save(newest())
+}
+
+// A change to the walkers is refused unless it's saved, so that every tab has the same ones.
+fn save_or_refuse(changed: Household) {
+  save(changed)
+  if not @slot.has_failed { return }
+  save(newest())
+  fail Refusal.unsaved
+}
+
+pub fn add_walker(typed: Str) -> WalkerId {
+  id = fresh_id()
+  var changed = newest()
+  changed.add(id, typed)
+  save_or_refuse(changed)
+  id
+}
+
+pub fn rename_walker(id: WalkerId, typed: Str) {
+  var changed = newest()
+  changed.rename(id, typed)
+  save_or_refuse(changed)
 }
 
 // Returns true if the saved text has gone. The "Me" who's left then has the first one's id, but is

@@ -28,7 +28,8 @@ pub type Household { pub readonly walkers: List<Walker> }
 pub Walker is Json
 pub Household is Json
 
-pub type Refusal = no_name | long_name | name_taken | full | gone
+// `unsaved` is for the page, when the browser won't save a change.
+pub type Refusal = no_name | long_name | name_taken | full | gone | unsaved
 
 fn are_distinct(one: Walker, other: Walker) -> Bool {
   one.id != other.id and not are_alike(one.name, other.name)

@@ -2,12 +2,11 @@
 import fields
 import icons { Icon }
 import extra/data_table
-import widgets/dialog
-import ../game
 import ../rules/background { Background, kinds }
 import ../rules/evidence { Estimate, Evidence, Verdict, gather, least_certain }
 import ../rules/walk { Walk }
 import ../rules/wording { either, signed_mean }
+import ./walkers { EraseButton }
 
 data Row { background: Text, stops: Int, mean: F64?, margin: F64?, verdict: Text, is_firm: Bool }
 Row is fields.Fields
@@ -52,20 +51,6 @@ fn coming_next(candidates: [Background]) -> Text {
   "Your next walk’s first scenery will be {names}, whose effect on you is least certain."
 }
 
-action ask_to_erase() {
-  skip if running
-
-  detail = "Every walker and every walk will be erased from this browser."
-  if await dialog.confirm(
-    "Erase everyone?",
-    detail: detail,
-    accept: "Erase",
-    is_destructive: true,
-  ) {
-    game.erase_everyone()
-  }
-}
-
 pub view NotebookPage(walks: List<Walk>) {
   live rows = kinds.map(kind => row_for(gather(walks, kind)))
   live table = data_table.table(@rows, row => row.background, columns)
@@ -74,7 +59,7 @@ pub view NotebookPage(walks: List<Walk>) {
   <section class="notebook">
     <header>
       <h3>"Your eyes, after {walks.size.with_noun("walk", "walks")}"</h3>
-      <button class="ghost small" on.click={ask_to_erase()}>"Erase everyone"</button>
+      <EraseButton/>
     </header>
     <p>
       "Each push is an average in levels, with forgetting taken out. The ± is a rough margin of doubt, which narrows as your stops agree. A “perhaps” is only a hint, and hints often vanish with more walks."
