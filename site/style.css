@@ -58,7 +58,7 @@ canvas.street { height: min(100dvh - 240px, 640px); }
 
 /* On a phone, the walker's buttons have a row of their own, which the picture makes room for. */
 @media (width <= 640px) and (height >= 540px) {
-  main > header:has(.walker-bar) { gap: 0; padding-block: 10px 6px; }
+  main > header:has(.walker-bar) { gap: 8px; padding-block: 12px 10px; }
   main:has(.walker-bar) canvas.street { height: min(100dvh - 340px, 115vw, 640px); }
 }
 

@@ -8,8 +8,9 @@ import ./views/doorstep { Doorstep }
 import ./views/street { Street }
 import ./views/walker_bar { WalkerBar }
 
-// The eraser needs a yes.
+// Erasing and removing each need a yes.
 claim before saving.erase_everyone() { dialog.confirm returned true }
+claim before saving.remove_walker(_) { dialog.confirm returned true }
 
 // Nothing else writes to the browser. That these start from what's saved is only tested.
 claim never uses Storage.set except [
@@ -18,7 +19,7 @@ claim never uses Storage.set except [
   saving.erase_everyone,
   saving.follow_other_tabs,
   saving.record,
-  saving.rename_walker,
+  saving.remove_walker, saving.rename_walker,
 ]
 
 claim never uses saving.record except [game.move_on]

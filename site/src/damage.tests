@@ -1,9 +1,12 @@
 // What the page does with a saved notebook that has been damaged.
 import json
 import random
-import test_tabs { BrowserTab, TabStorageArea, css }
-import ./player { go, open_game, open_with_saved, walk_home }
-import ./rules/samples { notebook_text, walk_of }
+import test_tabs { BrowserTab, css }
+import ./player {
+  add_walker, choose, go, keys_with, open_game, open_walkers, open_with_saved, remove, walk_home,
+  walkers_listed, who,
+}
+import ./rules/samples { household_of, notebook_text, walk_of }
 import ./rules/walk { Walk }
 
 with test_tabs
@@ -169,12 +172,7 @@ test "any text that isn't a list of walks is announced as an unread notebook" {
   expect notices(tab) == [all_lost] and not tab.is_visible("Your last walk")
 }
 
-// Each key, in any area, whose text has any part of a walk in it.
-fn keys_with_walks(tab: BrowserTab) -> List<Text> {
-  TabStorageArea.all.flat_map(area => tab.stored_keys(area).filter(key => {
-    (tab.stored(area, key) else panic("it was listed")).contains("level")
-  }))
-}
+fn keys_with_walks(tab: BrowserTab) -> List<Text> { keys_with(tab, "level") }
 
 test "erasing removes the copy that an earlier version left, and declining removes nothing" {
   older = notebook_text([nth_entry(9)])
@@ -228,4 +226,60 @@ test "a walk that couldn't be saved is erased too, and doesn't come back with th
   walk_home(tab)
   tab.click("Line them up")
   expect tab.is_visible("Your eyes, after 1 walk")
+}
+
+test "case 7: damage shows only to its walker, and leaves the browser with her" {
+  set_time_limit(180s)
+  (hers, his) = ([nth_walk(1), nth_walk(2), nth_walk(3)], [nth_walk(4), nth_walk(5)])
+  sound = json.encode(household_of([("Ana", hers), ("Ben", his)]))
+  tab = open_with_saved(
+    sound.replace(nth_entry(2), nth_entry(2).replace(`"level":40`, `"level":101`))
+  )
+  expect notices(tab) == [one_lost]
+  choose(tab, "Ben")
+  expect notices(tab) == []
+  walk_home(tab)
+  tab.reload()
+  expect who(tab) == "Ben" and notices(tab) == []
+  choose(tab, "Ana")
+  expect notices(tab) == [one_lost]
+
+  before = keys_with(tab, "Ana").map(key => tab.stored(:local, key))
+  open_walkers(tab)
+  tab.click("Remove Ana")
+  expect tab.has_text(css("dialog.confirm"), "Ana has 2 walks.")
+  for button in ["Cancel", "Close"] { tab.click(button) }
+  expect not before.is_empty()
+    and keys_with(tab, "Ana").map(key => tab.stored(:local, key)) == before
+
+  remove(tab, "Ana")
+  expect keys_with(tab, "Ana") == [] and walkers_listed(tab) == ["Ben 3 walks"]
+  expect keys_with_walks(tab).all(key => key == "notebook")
+  saved = tab.stored(:local, "notebook") else panic("Ben is saved")
+  expect saved.split_text("target").list().size == 4
+    and his.all(it => saved.contains(json.encode(it)))
+
+  tab.store(:local, "notebook", saved.replace(`"Ben"`, "7"))
+  tab.reload()
+  expect walkers_listed(tab) == ["Walker 1 3 walks"] and who(tab) == "Walker 1"
+}
+
+test "case 8: an unreadable notebook can be erased or removed from the first screen" {
+  tab = open_with_saved(cut_off())
+  expect notices(tab) == [all_lost]
+  open_walkers(tab)
+  for button in each(["Erase everyone", "Erase"], ["Remove Me", "Remove"]) { tab.click(button) }
+  expect keys_with_walks(tab) == []
+  tab.reload()
+  expect walkers_listed(tab) == ["Me 0 walks"] and notices(tab) == []
+}
+
+test "Me's notice about an older notebook outlasts adding someone, who doesn't see it" {
+  (saved, notice) = each((two_of_four_damaged(), two_lost), (cut_off(), all_lost))
+  tab = open_with_saved(saved)
+  add_walker(tab, "Ben")
+  expect notices(tab) == []
+  tab.reload()
+  choose(tab, "Me")
+  expect notices(tab) == [notice] and keys_with(tab, saved) != []
 }

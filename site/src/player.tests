@@ -1,6 +1,6 @@
 // A player for the page tests. Like a person, she goes only by what's on the screen.
 import json
-import test_tabs { BrowserTab, TestColor, css, open_blank_tab, wait }
+import test_tabs { BrowserTab, TabStorageArea, TestColor, css, open_blank_tab, wait }
 import ./rules/coal { Coal }
 import ./rules/glow { Level, color }
 import ./rules/samples { household_of, notebook_text }
@@ -113,4 +113,16 @@ pub fn rename(tab: BrowserTab, name: Str, new_name: Str) {
   tab.click("Rename {name}")
   tab.type("New name", new_name)
   tab.press("enter")
+}
+
+pub fn remove(tab: BrowserTab, name: Str) {
+  open_walkers(tab)
+  for button in ["Remove {name}", "Remove", "Close"] { tab.click(button) }
+}
+
+// Each key, in any area, whose text has these words in it.
+pub fn keys_with(tab: BrowserTab, words: Str) -> List<Text> {
+  TabStorageArea.all.flat_map(area => tab.stored_keys(area).filter(key => {
+    (tab.stored(area, key) else panic("it was listed")).contains(words)
+  }))
 }

@@ -74,24 +74,38 @@ pub fn follow_other_tabs() -> Bool {
   has_gone
 }
 
-// A save keeps any text that it would lose, under a key such as "notebook.unread". So every key
-// goes before the fresh "Me" is saved. Removing them works even when storage is full.
+// Her removal may itself set the old text aside, so the copies go after it.
+pub fn remove_walker(id: WalkerId) {
+  claim if succeeds { remove_copies called }
+
+  var changed = newest()
+  changed.remove(id, fresh_id())
+  save_or_refuse(changed)
+  remove_copies()
+}
+
+// Every key goes before the fresh "Me" is saved. Removing them works even when storage is full.
 pub fn erase_everyone() {
-  claim last Storage.keys(:local) returned names and every name in names {
-    if name == "notebook" or name.starts_with("notebook.") {
-      Storage.set(:local, name, none) called
-    }
-  }
+  claim Storage.set(:local, "notebook", none) called and remove_copies called
 
-  for name in Storage.keys(:local) {
-    if name == key or name.starts_with("{key}.") { _ = Storage.set(:local, name, none) }
-  }
-
+  _ = Storage.set(:local, key, none)
+  remove_copies()
   @unsaved = []
   save(Household(id: fresh_id()))
 
   // With nothing saved, this tab has to know her by the id that other tabs will.
   if @slot.has_failed { save(newest()) }
+}
+
+// A save keeps any text that it would lose, under a key such as "notebook.unread".
+fn remove_copies() {
+  claim last Storage.keys(:local) returned names and every name in names {
+    if name.starts_with("notebook.") { Storage.set(:local, name, none) called }
+  }
+
+  for name in Storage.keys(:local) {
+    if name.starts_with("{key}.") { _ = Storage.set(:local, name, none) }
+  }
 }
 
 // There are too many for one to be drawn twice.

@@ -1,4 +1,4 @@
-// The list where walkers are chosen, added and renamed.
+// The list where walkers are chosen, added, renamed and removed.
 import icons { Icon }
 import widgets/dialog
 import ../game
@@ -41,6 +41,7 @@ view Entry(walker: Walker, on.choose) {
   var refusal: Refusal? = none
 
   live is_chosen = walker.id == game.walker.id
+  live walk_count = walker.notebook.walks.size.with_noun("walk", "walks")
 
   fn stop_renaming() {
     (@draft, @refusal) = (none, none)
@@ -54,6 +55,15 @@ view Entry(walker: Walker, on.choose) {
     }
 
     stop_renaming()
+  }
+
+  action ask_to_remove() {
+    skip if running
+
+    detail = "{walker.name} has {@walk_count}. The name and the walks will leave this browser."
+    if await dialog.confirm("Remove {walker.name}?", detail: detail, accept: "Remove", is_destructive: true) {
+      saving.remove_walker(walker.id) catch refused { @refusal = refused }
+    }
   }
 
   <li>
@@ -80,7 +90,7 @@ view Entry(walker: Walker, on.choose) {
         <Icon name={if @is_chosen { icons.circle_check } else { icons.circle }}/>
         <bdi>{walker.name}</bdi>
         " "
-        <small>{walker.notebook.walks.size.with_noun("walk", "walks")}</small>
+        <small>{@walk_count}</small>
       </button>
       <button
         id="rename-{walker.id}"
@@ -89,6 +99,9 @@ view Entry(walker: Walker, on.choose) {
         on.click={@draft = walker.name}
       >
         "Rename"
+      </button>
+      <button class="ghost small" aria-label="Remove {walker.name}" on.click={ask_to_remove()}>
+        "Remove"
       </button>
     }
     <Reason refusal={@refusal}/>
