@@ -52,3 +52,8 @@ pub fn household_of(walkers: [(Str, List<Walk>)]) -> Household {
 
   household
 }
+
+// Her misses go both ways, and add up to `total` without their signs.
+pub fn walk_missing_by(total: Int) -> Walk {
+  walk_of(50, [45, 50 + total - 10, 50, 50, 50, 50, 50, 50, 50, 50, 55])
+}

@@ -10,6 +10,7 @@
 
 h2 { font-size: clamp(1.5rem, 4vw, 2.1rem); outline: none; }
 .heading button { min-height: 46px; padding-inline: 20px; font-size: 1rem; }
+.best { display: flex; align-items: center; gap: 8px; margin-top: -10px; color: var(--push); font-size: 1.1rem; font-weight: 600; }
 
 figure { margin: 0; }
 figcaption { margin: 0 0 10px; color: var(--muted-foreground); font-size: 0.95rem; }

@@ -1,6 +1,8 @@
 // What she finds at the door: all her embers on one gray strip.
+import icons { Icon }
 import ../game
 import ../paint/lineup { Exhibit }
+import ../rules/ranking { is_best_yet }
 import ../rules/shot { scene_of }
 import ../rules/summary { Summary, summarize }
 import ../rules/walk { Walk }
@@ -20,6 +22,9 @@ pub view Doorstep(walk: Walk) {
       <h2 tabindex="-1" autofocus>{@summary.headline()}</h2>
       <button class="primary" on.click={game.borrow_coal()}>"Walk again"</button>
     </div>
+    if is_best_yet(game.walks, walk) {
+      <p class="best"><Icon name={icons.trophy}/>"Your best walk yet"</p>
+    }
     <DamageNotice/>
     <Strip walk={walk}/>
     <Figures walk={walk} summary={@summary}/>

@@ -2,7 +2,7 @@ import test_tabs { BrowserTab, TestColor, css, wait }
 import ../player { go, heading, level_of, level_shown, open_game, set_level }
 import ../rules/background { Background }
 import ../rules/coal { Coal }
-import ../rules/samples { walk_of, walk_pushed_by }
+import ../rules/samples { walk_missing_by, walk_of, walk_pushed_by }
 
 with test_tabs
 
@@ -158,4 +158,11 @@ test "the second look says whether a push went the way that the illusion usually
   expect tab.has_text(words, "That’s the opposite of the way {usually}")
   tab.type("Stop to look at", "Stop 4: {kind.label}")
   expect tab.texts(words)[0].ends_with("It didn’t move you at all.")
+}
+
+test "only a walk that beats all her earlier ones is her best yet" {
+  (earlier, is_best) = each<(List<Int>, Bool)>(([], false), ([40, 28], true), ([27, 40], false))
+  tab = open_game(walks: (earlier + [27]).map(total => walk_missing_by(total)))
+  tab.click("Your last walk")
+  expect tab.is_visible("Your best walk yet") == is_best
 }

@@ -1,0 +1,63 @@
+// Whose best walk is best. Every finished walk has the same number of stops, so the lowest total
+// miss is the lowest average, with no rounding.
+import ./household { Walker }
+import ./walk { Walk, stop_count }
+
+fn total_miss(walk: Walk) -> Int { walk.stops.sum(stop => (stop.level - walk.target).abs()) }
+
+fn best_miss(walks: [Walk]) -> Int? {
+  claim (result is none) == walks.is_empty()
+  claim if result is some(best) {
+    walks.any(walk => total_miss(walk) == best) and walks.all(walk => best <= total_miss(walk))
+  }
+
+  walks.map(walk => total_miss(walk)).min()
+}
+
+// Whether this one of her walks beats all that came before it. Another tab may have added more
+// since. If she has the very same walk twice, this is about the later.
+pub fn is_best_yet(walks: [Walk], walk: Walk) -> Bool {
+  claim result == any at in 1..walks.size {
+    walks[at] == walk
+      and (every later in at + 1..walks.size { walks[later] != walk })
+      and every earlier in 0..at { total_miss(walk) < total_miss(walks[earlier]) }
+  }
+
+  at = walks.find_last_where(other => other == walk) else return false
+  best_miss(walks[..at]) is some(best) and total_miss(walk) < best
+}
+
+// `at` is her place among the walkers, and `best` is the total miss of her best walk.
+pub data Standing { at: Size, best: Int, rank: Int }
+
+pub fn Standing.best_average(self) -> F64 { F64(@best) / F64(stop_count) }
+
+pub fn standings(walkers: [Walker]) -> List<Standing> {
+  claim every at, walker in walkers {
+    result.any(standing => standing.at == at) == not walker.notebook.walks.is_empty()
+  }
+
+  claim every standing in result {
+    standing.at < walkers.size
+      and standing.best == best_miss(walkers[standing.at].notebook.walks)
+      and standing.rank == 1 + walkers.count(other => has_beaten(other, standing.best))
+  }
+
+  claim every next in 1..result.size {
+    (result[next - 1].best, result[next - 1].at) < (result[next].best, result[next].at)
+  }
+
+  bests = walkers.map(walker => best_miss(walker.notebook.walks))
+  var listed = List<Standing>()
+  for at, found in bests {
+    best = found else continue
+    rank = 1 + bests.count(other => other is some(lower) and lower < best)
+    listed.push(Standing { at, best, rank })
+  }
+
+  listed.sorted_by(standing => (standing.best, standing.at))
+}
+
+spec fn has_beaten(walker: Walker, miss: Int) -> Bool {
+  walker.notebook.walks.any(walk => total_miss(walk) < miss)
+}
