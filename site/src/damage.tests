@@ -3,8 +3,8 @@ import json
 import random
 import test_tabs { BrowserTab, css }
 import ./player {
-  add_walker, choose, go, keys_with, open_game, open_walkers, open_with_saved, remove, walk_home,
-  walkers_listed, who,
+  add_walker, choose, go, keys_with, open_game, open_walkers, open_with_saved, ranking, remove,
+  walk_home, walkers_listed, who,
 }
 import ./rules/samples { household_of, notebook_text, walk_of }
 import ./rules/walk { Walk }
@@ -243,6 +243,8 @@ test "case 7: damage shows only to its walker, and leaves the browser with her" 
   expect who(tab) == "Ben" and notices(tab) == []
   choose(tab, "Ana")
   expect notices(tab) == [one_lost]
+  expect ranking(tab).map(row => row.split(' ').list()[1..3].join(" ")).sorted()
+    == ["Ana 2", "Ben 3"]
 
   before = keys_with(tab, "Ana").map(key => tab.stored(:local, key))
   open_walkers(tab)

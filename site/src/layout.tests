@@ -2,8 +2,8 @@
 import json
 import random { Rng }
 import test_tabs { BrowserTab, css }
-import ./player { go, open_game, open_with_saved }
-import ./rules/samples { notebook_text, walk_of }
+import ./player { go, open_game, open_household, open_with_saved }
+import ./rules/samples { notebook_text, walk_of, walk_p }
 
 with test_tabs
 
@@ -82,4 +82,29 @@ test "in any window, the picture stays just where it was when she studied the gl
   })
 
   expect pictures[1] == pictures[0] and pictures[2] == pictures[0]
+}
+
+test "in any window, the widest name leaves room for the rest, and both lists fit across" {
+  set_time_limit(180s)
+  var rng = random.new(4)
+  tightest = [(320, 256), (560, 256), (641, 256), (320, 540), (641, 540), (769, 540), (861, 540)]
+  windows = List.filled_by(20, _ => any_window(edit rng)) + tightest
+  tab = open_household([("W".repeat(20)[..], [walk_p]), ("Ben", [walk_p])])
+  tab.set_frame_rate(1)
+  for (width, height) in windows {
+    tab.resize(width, height)
+    expect is_in_sight(tab, "header button, canvas.street, h2, .buttons button", width, height)
+    expect not tab.overflows_horizontally(css("html"))
+  }
+
+  for opener in [css(".who"), "Compare eyes"] {
+    tab.click(opener)
+    for (width, height) in windows {
+      tab.resize(width, height)
+      expect is_in_sight(tab, "dialog", width, height)
+      expect not tab.overflows_horizontally(css("dialog, dialog :is(ul, td, :has(> table))"))
+    }
+
+    tab.press("escape")
+  }
 }

@@ -126,3 +126,11 @@ pub fn keys_with(tab: BrowserTab, words: Str) -> List<Text> {
     (tab.stored(area, key) else panic("it was listed")).contains(words)
   }))
 }
+
+// Each one's rank, name, count of walks and best walk, as in "1 Ana 2 4.6".
+pub fn ranking(tab: BrowserTab) -> List<Text> {
+  tab.click("Compare eyes")
+  listed = tab.texts(css(".ranking tbody tr"))
+  tab.click("Close")
+  listed
+}

@@ -8,7 +8,15 @@ import ../rules/walk { Walk }
 import ../rules/wording { either, signed_mean }
 import ./walkers { EraseButton }
 
-data Row { background: Text, stops: Int, mean: F64?, margin: F64?, verdict: Text, is_firm: Bool }
+pub data Row {
+  background: Text,
+  stops: Int,
+  mean: F64?,
+  margin: F64?,
+  verdict: Text,
+  is_firm: Bool,
+}
+
 Row is fields.Fields
 
 const columns = [
@@ -34,7 +42,7 @@ table verdict_text(verdict: Verdict) -> Str {
   :looks_dimmer     => "It looks dimmer, so you fan it"
 }
 
-fn row_for(evidence: Evidence) -> Row {
+pub fn row_for(evidence: Evidence) -> Row {
   (estimate, verdict) = (evidence.estimate(), evidence.verdict())
   Row {
     background: evidence.background.label,
@@ -43,6 +51,19 @@ fn row_for(evidence: Evidence) -> Row {
     margin: estimate?.margin,
     verdict: verdict_text(verdict),
     is_firm: verdict is :looks_brighter | :looks_dimmer,
+  }
+}
+
+pub fn push_text(row: Row) -> Text {
+  (some(mean), some(margin)) = (row.mean, row.margin) else return ""
+  "{signed_mean(mean)} ± {margin.to_fixed(1)}"
+}
+
+pub view VerdictText(row: Row) {
+  if row.is_firm {
+    <strong class="firm"><Icon name={icons.eye}/>{row.verdict}</strong>
+  } else {
+    {row.verdict}
   }
 }
 
@@ -67,15 +88,13 @@ pub view NotebookPage(walks: List<Walk>) {
     <data_table.Table table={@table} label="The effect of each background">
       view cell(row, field) {
         match (field, row.mean, row.margin) {
-          ("mean", some(mean), some(margin)) => "{signed_mean(mean)} ± {margin.to_fixed(1)}"
+          ("mean", some(_), _) => "{push_text(row)}"
           ("plot", some(mean), some(margin)) => <Interval
             estimate={Estimate { mean, margin }}
             reach={@reach}
           />
           ("plot", _, _) => ""
-          ("verdict", _, _) if row.is_firm => <strong class="firm">
-            <Icon name={icons.eye}/>{row.verdict}
-          </strong>
+          ("verdict", _, _) => <VerdictText row={row}/>
           else => "{@table.cell_text(row, field)}"
         }
       }

@@ -61,7 +61,12 @@ view Entry(walker: Walker, on.choose) {
     skip if running
 
     detail = "{walker.name} has {@walk_count}. The name and the walks will leave this browser."
-    if await dialog.confirm("Remove {walker.name}?", detail: detail, accept: "Remove", is_destructive: true) {
+    if await dialog.confirm(
+      "Remove {walker.name}?",
+      detail: detail,
+      accept: "Remove",
+      is_destructive: true,
+    ) {
       saving.remove_walker(walker.id) catch refused { @refusal = refused }
     }
   }

@@ -39,10 +39,12 @@ test "case 1: an older notebook is Me's, and Ben's walk doesn't touch it" {
 
   add_walker(tab, "Ben")
   expect who(tab) == "Ben" and not tab.is_visible("Your last walk")
+  expect not tab.is_visible("Compare eyes")
   go(tab, "Borrow a coal")
   scenery = backgrounds_met(tab).filter(name => name != "Plain wall")
   expect Set.of(scenery[..6]).size == 6
   expect who(tab) == "Ben" and tab.is_visible("Your eyes, after 1 walk")
+  expect tab.is_visible("Compare eyes") and not tab.is_visible("Your best walk yet")
 
   tab.reload()
   expect who(tab) == "Ben"

@@ -1,0 +1,75 @@
+import json
+import test_tabs { BrowserTab, css }
+import ../player { choose, go, heading, open_household, ranking }
+import ../rules/samples { household_of, walk_missing_by, walk_p, walk_pushed_by, walk_q }
+
+with test_tabs
+
+fn cells(tab: BrowserTab, row: Int) -> List<Text> {
+  tab.texts(css(".eyes tbody tr:nth-child({row}) .finding"))
+}
+
+fn first_scenery(tab: BrowserTab) -> Text {
+  for button in ["Borrow a coal", "I’ll remember it", "That’s the glow"] { go(tab, button) }
+  name = heading(tab).cut_text(": ").1 else panic("a stop's heading has its name")
+  for button in ["Start over", "Give it back"] { tab.click(button) }
+  name
+}
+
+test "case 2: each walker who has finished a walk is listed, with her own figures" {
+  set_time_limit(120s)
+  tab = open_household([("Me", [walk_p, walk_p]), ("Ben", [walk_q]), ("Dee", [])])
+  tab.set_frame_rate(1)
+  expect ranking(tab) == ["1 Ben 1 1.5", "2 Me 2 4.6"]
+  tab.click("Compare eyes")
+  expect tab.texts(css(".eyes bdi")) == ["Ben", "Me"]
+  expect cells(tab, 1)[0] == "0.0 ± 24.7 Can’t tell yet"
+  expect cells(tab, 2) == [
+    "−8.0 ± 5.0 It looks brighter, so you shade it",
+    "+12.0 ± 5.0 It looks dimmer, so you fan it",
+    "−3.0 ± 10.0 Can’t tell yet",
+    "+4.0 ± 10.0 Can’t tell yet",
+    "−2.0 ± 10.0 Can’t tell yet",
+    "+2.0 ± 10.0 Can’t tell yet",
+  ]
+  expect tab.count(css(".eyes .firm")) == 2
+  tab.click("Close")
+
+  mine = first_scenery(tab)
+  expect mine.ends_with("stripe") or mine.ends_with("tile")
+  choose(tab, "Ben")
+  expect first_scenery(tab) == "Dark alley"
+}
+
+test "case 3: ranks and best walks are judged without rounding, and ties share a rank" {
+  (hers, is_best, expected) = each<(List<Int>, Bool, List<Text>)>(
+    ([28], false, ["1 Ben 1 2.5", "1 Cy 1 2.5", "3 Ana 1 2.5"]),
+    ([28, 28], false, ["1 Ben 1 2.5", "1 Cy 1 2.5", "3 Ana 2 2.5"]),
+    ([28, 28, 26], true, ["1 Ana 3 2.4", "2 Ben 1 2.5", "2 Cy 1 2.5"]),
+  )
+  walks = hers.map(total => walk_missing_by(total))
+  tab = open_household([
+    ("Ana", walks),
+    ("Ben", [walk_missing_by(27)]),
+    ("Cy", [walk_missing_by(27)]),
+  ])
+  tab.click("Your last walk")
+  expect tab.is_visible("Your best walk yet") == is_best and ranking(tab) == expected
+}
+
+test "all of a class of 30 are listed, and a kind that one hasn't met says so" {
+  names = List.filled_by(30, at => "<b>{at}</b>")
+  tab = open_household(names.map(name => (name[..], List.filled(1, walk_pushed_by(:alley, [-9])))))
+  expect ranking(tab) == names.map(name => "1 {name} 1 0.8")
+  tab.click("Compare eyes")
+  expect cells(tab, 30)[..2] == ["−9.0 ± 20.0 Can’t tell yet", "Not met yet"]
+}
+
+test "an open comparison follows another tab's removal" {
+  tab = open_household([("Ana", [walk_p]), ("Ben", [walk_p]), ("Cy", [walk_q])])
+  tab.click("Compare eyes")
+  tab.store(:local, "notebook", json.encode(household_of([("Ana", [walk_p])])))
+  expect tab.texts(css(".ranking tbody tr")) == ["1 Ana 1 4.6"] and cells(tab, 1).size == 6
+  tab.click("Close")
+  expect not tab.is_visible("Compare eyes")
+}
