@@ -22,4 +22,5 @@ bdi { font-weight: 600; white-space: pre-wrap; overflow-wrap: anywhere; }
 
 @media (768px < width <= 960px) {
   .finding :global(.firm) { display: block; }
+  .finding :global(svg) { margin-inline-end: 4px; }
 }
