@@ -58,12 +58,12 @@ pub fn Photo.color(self, x: Int, y: Int) -> TestColor {
   TestColor { r: @pixels[at], g: @pixels[at + 1], b: @pixels[at + 2], a: 255 }
 }
 
-// The level of the ember that's centered on `x`, halfway down. It fails the test unless every one
-// of that ember's pixels has just the color for that level. The browser moves a canvas to whole
-// pixels, so the ember may be one away from where the layout puts it.
-pub fn Photo.ember_level(self, coal: Coal, x: F64) -> Level {
+// The level of the ember that's centered on `x`, and on `y` or else halfway down. It fails the test
+// unless every one of that ember's pixels has just the color for that level. The browser moves a
+// canvas to whole pixels, so the ember may be one away from where the layout puts it.
+pub fn Photo.ember_level(self, coal: Coal, x: F64, y: F64? = none) -> Level {
   left = nearest(x - F64(coal.width) / 2.0)
-  top = nearest(F64(@height - coal.height) / 2.0)
+  top = nearest((y else F64(@height) / 2.0) - F64(coal.height) / 2.0)
   for level in 0..=100 {
     for nudge in 0..9 {
       if @shows(coal, level, left + nudge % 3 - 1, top + nudge / 3 - 1) { return level }

@@ -19,15 +19,18 @@ fn open_doorstep(device: Device) -> BrowserTab {
   tab
 }
 
-// The levels of a row of embers, each of which has `span` units of the street around it.
-fn levels_in(photo: Photo, count: Int, span: F64) -> List<Int> {
-  cell = F64(photo.width) / F64(count)
-  coal = coal_in(photo, count, span)
-  List.filled_by(count, place => photo.ember_level(coal, cell * (F64(place) + 0.5)))
+// The levels of the embers, row by row. Each has `span` units of the street around it.
+fn levels_in(photo: Photo, columns: Int, span: F64, rows: Int = 1) -> List<Int> {
+  (across, down) = (F64(photo.width) / F64(columns), F64(photo.height) / F64(rows))
+  coal = coal_in(photo, columns, span, rows)
+  List.filled_by(rows * columns, place => {
+    (x, y) = (across * (F64(place % columns) + 0.5), down * (F64(place / columns) + 0.5))
+    photo.ember_level(coal, x, y: y)
+  })
 }
 
-fn coal_in(photo: Photo, count: Int, span: F64) -> Coal {
-  Coal(86.0 * (min(F64(photo.width) / F64(count), F64(photo.height)) / span))
+fn coal_in(photo: Photo, columns: Int, span: F64, rows: Int) -> Coal {
+  Coal(86.0 * (min(F64(photo.width) / F64(columns), F64(photo.height) / F64(rows)) / span))
 }
 
 // How many pixels aren't the wall's gray, leaving out the strip's rounded corners and its rim.
@@ -48,16 +51,17 @@ test "the strip shows every pixel of every ember, and nothing else but gray" {
   set_time_limit(300s)
   device = each(Device.all)
   tab = open_doorstep(device)
+  (columns, rows) = if device.width <= 640 { (6, 2) } else { (12, 1) }
   strip = photograph(tab, device, "strip")
-  expect levels_in(strip, 12, 140.0) == [50] + left_at
+  expect levels_in(strip, columns, 140.0, rows: rows) == [50] + left_at
   expect count_not_gray(strip, device)
-    == 12 * coal_in(strip, 12, 140.0).grains.count(spot => spot is not none)
+    == 12 * coal_in(strip, columns, 140.0, rows).grains.count(spot => spot is not none)
 
   // The scenery is partly back, and then wholly.
   tab.click("Put the scenery back")
   for _ in 0..2 {
     wait(500ms)
-    expect levels_in(photograph(tab, device, "strip"), 12, 140.0) == [50] + left_at
+    expect levels_in(photograph(tab, device, "strip"), columns, 140.0, rows: rows) == [50] + left_at
   }
 }
 

@@ -11,6 +11,10 @@ circle.left { fill: white; stroke: var(--background); stroke-width: 2; }
 .figure { fill: var(--push); font-size: 0.92rem; font-weight: 600; text-anchor: middle; }
 .figure.plain { fill: var(--forgetting); }
 
+.names { display: none; grid-template-columns: repeat(12, 1fr); justify-items: center; margin: 0 0 12px; padding: 0; list-style: none; }
+.names li { margin: 0; color: var(--muted-foreground); font-size: 0.78rem; writing-mode: vertical-rl; }
+.names li:first-child { grid-column: 2; }
+
 .legend {
   display: flex;
   flex-wrap: wrap;
@@ -35,4 +39,8 @@ i.left { background: white; border-radius: 50%; box-shadow: 0 0 0 2px var(--back
   .legend .directions { display: block; width: 100%; }
   .figure { font-size: 0.78rem; }
   .legend { justify-content: start; }
+}
+
+@media (width <= 640px) {
+  .names { display: grid; }
 }

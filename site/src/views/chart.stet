@@ -1,4 +1,4 @@
-// A column under each ember, which splits its miss into forgetting and the scenery's push.
+// A column for each ember, which splits its miss into forgetting and the scenery's push.
 import ../rules/walk { Reading, Walk }
 import ../rules/wording { signed }
 
@@ -43,6 +43,10 @@ pub view Chart(walk: Walk) {
       </svg>
     }
   </svg>
+  // On a phone, the columns aren't under their embers, so they have names of their own.
+  <ol class="names" aria-hidden="true">
+    for index, stop in walk.stops key index { <li>{stop.background.short_label}</li> }
+  </ol>
   <ul class="legend">
     // In a narrow window, the axis has room only for its arrows.
     <li class="directions">"↑ Up is brighter, and ↓ down is dimmer"</li>

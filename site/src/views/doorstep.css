@@ -30,7 +30,16 @@ figcaption { margin: 0 0 10px; color: var(--muted-foreground); font-size: 0.95re
 .captions b { font-size: 1.05rem; font-variant-numeric: tabular-nums; }
 .captions span { color: var(--muted-foreground); font-size: 0.82rem; white-space: nowrap; }
 
-@media (max-width: 860px) {
+@media (640px < width <= 860px) {
   .captions b { font-size: 0.9rem; }
   .captions span { margin-top: 4px; writing-mode: vertical-rl; }
+}
+
+/* A phone's strip has two rows, with the first one's captions above it and the second's below. */
+@media (width <= 640px) {
+  .lineup { display: grid; grid-template-columns: repeat(6, minmax(0, 1fr)); row-gap: 6px; }
+  .strip { grid-area: 2 / 1 / auto / -1; height: 144px; }
+  .captions { display: contents; }
+  .captions li:nth-child(-n + 6) { flex-direction: column-reverse; }
+  .captions span { font-size: 0.7rem; line-height: 1.2; text-align: center; white-space: normal; }
 }

@@ -50,19 +50,21 @@ view Strip(walk: Walk) {
         <input type="checkbox" role="switch" checked={edit @shows_scenery}/>"Put the scenery back"
       </label>
     </figcaption>
-    <EmberRow
-      class="strip"
-      aria-label="All the embers, in a row"
-      exhibits={@exhibits}
-      span={140.0}
-      shows_scenery={@shows_scenery}
-    />
-    <ol class="captions">
-      <li><b>{walk.target}</b>" "<span>"Borrowed"</span></li>
-      for index, stop in walk.stops key index {
-        <li><b>{stop.level}</b>" "<span>{stop.background.short_label}</span></li>
-      }
-    </ol>
+    <div class="lineup">
+      <EmberRow
+        class="strip"
+        aria-label="All the embers, on one strip"
+        exhibits={@exhibits}
+        span={140.0}
+        shows_scenery={@shows_scenery}
+      />
+      <ol class="captions">
+        <li><b>{walk.target}</b>" "<span>"Borrowed"</span></li>
+        for index, stop in walk.stops key index {
+          <li><b>{stop.level}</b>" "<span>{stop.background.short_label}</span></li>
+        }
+      </ol>
+    </div>
     <Chart walk={walk}/>
   </figure>
 }

@@ -166,3 +166,27 @@ test "only a walk that beats all her earlier ones is her best yet" {
   tab.click("Your last walk")
   expect tab.is_visible("Your best walk yet") == is_best
 }
+
+test "on a phone, each ember is at least 20 pixels wide, in sight, and beside its caption" {
+  set_time_limit(120s)
+  tab = open_doorstep()
+  gray = TestColor { r: 76, g: 76, b: 76, a: 255 }
+  for width in [320, 390, 640, 641] {
+    tab.resize(width, 800)
+    wait(200ms)
+    strip = tab.bounding_box(css("canvas.strip"))
+    expect strip.x >= 0.0 and strip.x + strip.width <= F64(width)
+    (columns, rows) = if width <= 640 { (6, 2) } else { (12, 1) }
+    captions = tab.bounding_boxes(css(".captions li"))
+    for place in 0..12 {
+      x = strip.width * (F64(place % columns) + 0.5) / F64(columns)
+      y = strip.height * (F64(place / columns) + 0.5) / F64(rows)
+      for edge in [x - 9.5, x + 9.5] { expect tab.color_at(css("canvas.strip"), edge, y) != gray }
+      caption = captions[place]
+      expect (caption.x + caption.width / 2.0).is_near(strip.x + x, 1.0)
+      expect (caption.y < strip.y) == (rows == 2 and place < 6)
+    }
+
+    expect tab.texts(css(".names li")).get(2) == if rows == 2 { some("Doorway") } else { none }
+  }
+}
