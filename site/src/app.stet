@@ -19,7 +19,8 @@ claim never uses Storage.set except [
   saving.erase_everyone,
   saving.follow_other_tabs,
   saving.record,
-  saving.remove_walker, saving.rename_walker,
+  saving.remove_walker,
+  saving.rename_walker,
 ]
 
 claim never uses saving.record except [game.move_on]

@@ -60,7 +60,12 @@ fn backdrop(pen: Pen, scene: Scene, cell: Cell, scale: F64) {
   (left, top) = (cell.left.round(), cell.top.round())
   pen.save()
   pen.begin_path()
-  pen.rect(left, top, (cell.left + cell.width).round() - left, (cell.top + cell.height).round() - top)
+  pen.rect(
+    left,
+    top,
+    (cell.left + cell.width).round() - left,
+    (cell.top + cell.height).round() - top,
+  )
   pen.clip()
   pen.set_transform(scale, 0, 0, scale, cell.left + cell.width / 2.0, cell.top + cell.height / 2.0)
   scenery.paint_at(pen, scene, 0.0)

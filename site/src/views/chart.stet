@@ -43,6 +43,7 @@ pub view Chart(walk: Walk) {
       </svg>
     }
   </svg>
+
   // On a phone, the columns aren't under their embers, so they have names of their own.
   <ol class="names" aria-hidden="true">
     for index, stop in walk.stops key index { <li>{stop.background.short_label}</li> }
