@@ -113,3 +113,16 @@ test "a name that was typed here is kept nowhere once she's removed" {
   tab.reload()
   expect not is_ana_kept(tab) and who(tab) == "Me"
 }
+
+test "a tab moves on each time that its walker is removed, and a fresh page does too" {
+  tab = open_three()
+  choose(tab, "Ben")
+  for (name, next) in [("Ben", "Me"), ("Me", "Ana")] {
+    tab.click("Your last walk")
+    remove(tab, name)
+    expect who(tab) == next and tab.is_visible("Borrow a coal")
+  }
+
+  tab.reload()
+  expect who(tab) == "Ana"
+}

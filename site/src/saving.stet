@@ -76,7 +76,8 @@ pub fn follow_other_tabs() -> Bool {
 
 // Her removal may itself set the old text aside, so the copies go after it.
 pub fn remove_walker(id: WalkerId) {
-  claim if succeeds { remove_copies called }
+  claim after save_or_refuse(_) returned _ { remove_copies called }
+  claim if succeeds { save_or_refuse returned _ }
 
   var changed = newest()
   changed.remove(id, fresh_id())

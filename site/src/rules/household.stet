@@ -173,9 +173,25 @@ fn mend(salvaged: [Salvage]) -> Household {
   require not salvaged.is_empty()
   claim result.walkers.size == salvaged.size
   claim every at, saved in salvaged { result.walkers[at].notebook == saved.notebook }
+  claim every at, saved in salvaged {
+    if saved.name is some(own) and not is_among(own, salvaged[..at]) {
+      result.walkers[at].name == own
+    }
+  }
 
   var walkers = List<Walker>()
-  for saved in salvaged {
+  for at, saved in salvaged {
+    invariant walkers.size == at
+    invariant every done, walker in walkers {
+      salvaged[done].name == walker.name or not is_among(walker.name, salvaged)
+    }
+
+    invariant every done, walker in walkers {
+      if salvaged[done].name is some(own) and not is_among(own, salvaged[..done]) {
+        walker.name == own
+      }
+    }
+
     id = match saved.id {
       some(own) if walkers.all(other => other.id != own) => own
       else => spare_id(salvaged, walkers)
@@ -199,14 +215,19 @@ fn spare_id(salvaged: [Salvage], walkers: [Walker]) -> WalkerId {
 }
 
 fn spare_name(salvaged: [Salvage], walkers: [Walker]) -> Name {
+  claim not is_among(result, salvaged) and walkers.all(other => not are_alike(other.name, result))
+
   var number = 1
   loop {
     name = Name("Walker {number}")
-    if not salvaged.any(other => other.name is some(taken) and are_alike(taken, name))
-        and not walkers.any(other => are_alike(other.name, name)) {
+    if not is_among(name, salvaged) and not walkers.any(other => are_alike(other.name, name)) {
       return name
     }
 
     number += 1
   }
+}
+
+fn is_among(name: Str, salvaged: [Salvage]) -> Bool {
+  salvaged.any(other => other.name is some(taken) and are_alike(taken, name))
 }
