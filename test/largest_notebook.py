@@ -1,17 +1,12 @@
 #!/usr/bin/env python3
 # A damaged notebook that nearly fills the browser's storage, so there's no room for a copy of it.
-from support.chromium import open_game, press, until
+from support.chromium import open_game, press, see
 
 ENLARGE = """{
   const walks = Array(9000).fill(JSON.parse(localStorage.notebook).walks[0])
   walks[8999] = 7
   localStorage.notebook = JSON.stringify({walks})
 }"""
-
-
-def see(game, words):
-    until(f"the page says {words}", lambda: words in (game.evaluate("document.body?.innerText") or ""))
-
 
 with open_game() as game:
     see(game, "Your last walk")

@@ -80,6 +80,10 @@ def press(browser, label, within="body"):
     }}"""))
 
 
+def see(browser, words):
+    until(f"the page says {words}", lambda: words in (browser.evaluate("document.body?.innerText") or ""))
+
+
 def visit_with_one_walk(browser, address):
     backgrounds = ["plain", "alley", "doorway", "dark_stripe", "pale_stripe"]
     stops = [{"background": backgrounds[at % 5], "seed": at, "level": 30 + 4 * at} for at in range(11)]
