@@ -58,7 +58,12 @@ pub fn move_on() {
   }
 
   current.move_on(@walks, roll())
-  if current.place is :door { saving.record(@chosen, current.walk) }
+  if current.place is :door {
+    // A tab that was frozen hasn't heard of an erasing.
+    if saving.follow_other_tabs() { return turn_to_earliest() }
+    saving.record(@chosen, current.walk)
+  }
+
   @outing = current
   walk()
 }

@@ -60,6 +60,16 @@ test "a tab that was frozen through her removal finds out at the door" {
   expect walkers_listed(tab) == ["Me 1 walk", "Ben 2 walks"]
 }
 
+test "so does one that was frozen through an erasing that left nothing saved" {
+  set_time_limit(180s)
+  tab = open_three()
+  reach_stop(tab, 11)
+  tab.store(:local, "notebook", none, is_heard: false)
+  go(tab, "That’s the glow")
+  expect tab.texts(css(".damage")) == [uncounted] and keys_with(tab, "level") == []
+  expect walkers_listed(tab) == ["Me 0 walks"]
+}
+
 test "a tab that shows her results moves on when she's removed, and no other does" {
   (hers, his) = (open_three(), open_game())
   for (tab, name) in [(hers, "Ana"), (his, "Ben")] {

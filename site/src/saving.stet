@@ -67,10 +67,14 @@ pub fn rename_walker(id: WalkerId, typed: Str) {
 // Returns true if the saved text has gone. The "Me" who's left then has the first one's id, but is
 // someone else.
 pub fn follow_other_tabs() -> Bool {
+  // It writes nothing but what it has just read, with this tab's unsaved walks.
+  claim before save(changed) { last newest() returned current and changed == current }
+  claim never uses Storage.set except [save]
+
   has_gone = @was_stored and not is_stored()
   @was_stored = is_stored()
   if has_gone { @unsaved = [] }
-  if @slot.has_failed { save(newest()) }
+  if @slot.has_failed { save(newest()) } else { @slot.read_again() }
   has_gone
 }
 
