@@ -1,6 +1,6 @@
 # Carry the Ember Home
 
-A short game about how badly eyes measure light. You borrow a glowing coal and study it against a plain wall. On the rainy walk home it's disturbed at each of 11 stops, and you fan or shade it back to the glow that you remember, while alleys, doorways, awnings and tiled walls try to fool you. At the door all your embers line up on one gray strip, and each miss is split into plain forgetting and the scenery's push.
+A short game about how badly eyes measure light. You borrow a glowing coal and study it against a plain wall. On the rainy walk home it's disturbed at each of 11 stops, and you fan or shade it back to the glow that you remember, while alleys, doorways, awnings and tiled walls try to fool you. At the door all your embers line up on one gray strip, and each miss is split into plain forgetting and the scenery's push. A household or a class can share one browser, and compare eyes.
 
     stet run --watch      # serves it at http://127.0.0.1:8080
     stet test --scripts   # runs the tests, which need Chromium and Python 3
@@ -32,7 +32,8 @@ It's written in Stet, whose pages are experimental.
 - This is a game, and not a calibrated experiment. Levels aren't equal steps of light, and the ember turns yellower as it brightens. The backgrounds follow known illusions, but their strength here hasn't been measured on people.
 - A reload drops the walk that you're on, without asking.
 - If two tabs save within a few milliseconds of each other, one of their changes may be lost.
-- A tab whose save had failed can miss an erasing or a removal, if it's frozen just then.
+- A tab whose save had failed can miss an erasing or a removal, if it's frozen just then. It goes on showing those walkers until it next saves or is reloaded.
+- A version from before there were walkers can't read what this one saves.
 - Where a canvas isn't a whole number of pixels tall, the browser may repeat or drop one row of the ember's pixels.
 - It has been tried only in Chromium.
 
@@ -45,21 +46,25 @@ It's written in Stet, whose pages are experimental.
 | The ember is disturbed at each stop | It starts 8 to 24 levels from the borrowed glow, and the level that you leave is the one that's recorded. | That the weather is drawn afresh at each stop, with each strength and direction as likely. |
 | Every walk has plain stops | Stops 1, 6 and 11 of a finished walk are plain, and no others are. | That they're painted in the gray of the first wall, and that the strip has nothing on it but that gray and the embers. |
 | Surroundings are generated, and push in different directions | The tone behind the ember is no lighter than the plain wall for three kinds, and no darker for the other three. Each kind has a tone, behind or beside the ember, that differs from the wall's by at least 40 out of 255. A stop keeps the seed that it's dealt. | That the tones beside the ember are dark or pale as each illusion needs, which is all that tells the two tiles apart. That the tones are painted, that each stop is dealt a new seed, and that the seed changes the picture. |
-| The next background is the least certain kind | A kind's evidence is the pushes at its own stops, on the earlier walks and this one. At each stop that isn't plain, no kind is more uncertain, by the formula above, than the one that's chosen. A tie is broken by counting round all the tied kinds, as far as a drawn number says. One that you haven't met comes before any that you have, and one whose pushes all agree is more certain than any with fewer stops. | That the page passes in your saved walks, and draws a fair number for each tie. |
+| The next background is the least certain kind | A kind's evidence is the pushes at its own stops, on the earlier walks and this one. At each stop that isn't plain, no kind is more uncertain, by the formula above, than the one that's chosen. A tie is broken by counting round all the tied kinds, as far as a drawn number says. One that you haven't met comes before any that you have, and one whose pushes all agree is more certain than any with fewer stops. | That the page passes in your own saved walks and nobody else's, and draws a fair number for each tie. |
 | A push is told apart from forgetting | The two add up to the miss. Between two plain stops that you've left, forgetting is the nearest whole level to the line between them. Past the latest, it's your miss there. What you do at other stops never moves it. If you leave every ember at one level, no scenery is blamed, and if you get every plain wall right, no forgetting is. | What the strip, the chart and the tables show. They're compared with answers that were worked out by hand. |
 | The results say no more than the stops do | A kind gets a firm verdict just when it has at least three stops and its average push is beyond four standard errors. Failing that, it gets a hint just when it has at least two and the average is beyond two standard errors. Both are in that push's direction. No stop pushed you further than the "strongest push", and "forgetting, by the door" is your miss at stop 11. | The averages, the ± that's printed and drawn, and the words. That fewer than 1 in 10 of those simulated players have a false firm verdict after three walks, or after ten. |
-| The notebook keeps finished walks | It holds only finished walks, and adding one keeps the others. It's written only when you move on, when you've said yes to erasing it, or by a tab that has found it empty. | That moving on saves each finished walk once and keeps the earlier ones, and that two tabs keep each other's walks (but see Limits). |
-| A damaged walk costs no sound one | Of a damaged list's entries, just those that spell a finished walk within the rules are kept, unchanged and in order. The rest are counted as damaged. | That the saved text is split into those entries, and that an undamaged one is read whole. That every figure, and the next background, is as for the sound walks alone. The notice, and when it goes. |
-| Erasing leaves no walk in the browser | Erasing asks the browser to remove "notebook", and every key that begins with "notebook.". | That no stored text then holds a walk, whether the notebook was sound, damaged or unreadable, and even if storage is full. That declining removes nothing, and that a tab whose save had failed drops its walks when it hears of the erasing. |
+| A walk counts only for its borrower | A notebook holds only finished walks. Recording one adds it to the notebook of the walker with the given id, keeps her others, and changes nobody else. If no walker has that id, nothing changes. Only moving on hands a walk in. | That the page gives the borrower's id, and saves each finished walk once. That her figures come from her own notebook. That each tab keeps its choice, and that two tabs keep each other's walks (but see Limits). |
+| Changing one walker leaves the others alone | Adding, renaming or removing one keeps every other walker as she was, and in order. A renamed one keeps her notebook. | That each change starts from the newest saved text, even in a tab that was frozen or whose save had failed, and that one that can't be saved changes nothing. |
+| Names keep their rules | No two walkers have one id, or one name if the case of A to Z is ignored. The rules accept a name just when, once trimmed, it has 1 to 20 code points and is nobody else's, and a newcomer only if there are fewer than 30. Their refusal changes nothing. | The reasons that are given, and that a name is shown as it was typed. |
+| The best walk ranks first | Just those who have finished a walk are listed, once each, by their lowest total miss and then in the order that they were added. A rank is one more than the number of walkers who have done better. A walk is her best yet just when she has earlier ones, and its total is below them all. | That a walk's total is its misses without their signs. What the tables show, and when "Compare eyes" is offered. |
+| A damaged walk costs no sound one | Of a damaged list's entries, just those that spell a finished walk within the rules are kept, unchanged and in order. The rest are counted as damaged. Mending names and ids keeps each walker's notebook, and any sound name that no earlier walker has. | That the saved text is split into those walkers and entries, that an undamaged one is read whole, and that an older notebook becomes Me's. Which spare name is given. That every figure, and the next background, is as for the sound walks alone. The notice, who sees it, and when it goes. |
+| Erasing and removing leave nothing behind | Each happens only after a yes. Erasing asks the browser to remove "notebook", and every key that begins with "notebook.". Removing takes her out of the household, and asks for those copies to go once that's saved. | That no stored text then holds her name or walks, whether it was sound, damaged or unreadable. That erasing works even if the browser refuses every write, and removing if storage is full. That declining removes nothing, and that other tabs follow, even after a failed save. |
+| A phone shows enough | Nothing. | That the strip's embers are at least 20 pixels wide, in windows from 320 up. That a shop's window suits its sign was only looked at. |
 | The ember is in sight while you judge it | Nothing. | That the picture and the buttons fit the window together, in sizes drawn from 320 by 256 up. That the street and the strip come back after the browser's graphics restart. |
 
 The proofs are about calls that return, and don't rule out a panic. They stop at the files in site/src/rules/, apart from those about erasing and saving, which rely on Stet's experimental model of a page. Each saved walk is checked against its rules at run time, as it's read.
 
 ## The code
 - site/src/rules/ has the rules and their claims, with no vars or views.
-- site/src/game.stet has the state, and app.stet the page's frame.
+- site/src/game.stet has this tab's state, saving.stet what all tabs share, and app.stet the page's frame.
 - site/src/paint/ paints on the canvas, and site/src/views/ has the markup.
 - site/src/screen/ has the tests that read screenshots. They start a small PNG decoder, so without `--scripts` they don't run, and `stet test` calls its result inconclusive.
-- test/ has scripts that drive Chromium itself, for a graphics restart, a high-contrast theme, and a damaged notebook of 9,000 walks, which nearly fills its storage.
+- test/ has scripts that drive Chromium itself, for a graphics restart, a high-contrast theme, a damaged notebook of 9,000 walks, which nearly fills its storage, and a class of 30 in storage that's full.
 
-It uses Stet's look, icons, dialog, shortcuts and data table. It has no slider, on purpose, since a thumb's position would give the level away. The stop for "A second look" is picked by a plain select, because eight tabs wouldn't fit a phone, and its options need none of the markup that widgets/menus adds.
+It uses Stet's look, icons, dialog, shortcuts and data table. It has no slider, on purpose, since a thumb's position would give the level away. The stop for "A second look" is picked by a plain select, because eight tabs wouldn't fit a phone, and its options need none of the markup that widgets/menus adds. The walkers are a plain list in a dialog, and not a menu or a combobox, since each row has its own buttons and can become a field. Notices aren't toasts, since they have to stay.
