@@ -37,16 +37,24 @@ fn save(changed: Household) {
   @was_stored = is_stored()
 }
 
+fn save_newest() {
+  // It writes nothing but what it has just read, with this tab's unsaved walks.
+  claim before save(changed) { last newest() returned current and changed == current }
+  claim never uses Storage.set except [save]
+
+  save(newest())
+}
+
 pub fn record(borrower: WalkerId, walk: Walk) {
   @unsaved.push((borrower, walk))
-  save(newest())
+  save_newest()
 }
 
 // A change to the walkers is refused unless it's saved, so that every tab has the same ones.
 fn save_or_refuse(changed: Household) {
   save(changed)
   if not @slot.has_failed { return }
-  save(newest())
+  save_newest()
   fail Refusal.unsaved
 }
 
@@ -67,14 +75,12 @@ pub fn rename_walker(id: WalkerId, typed: Str) {
 // Returns true if the saved text has gone. The "Me" who's left then has the first one's id, but is
 // someone else.
 pub fn follow_other_tabs() -> Bool {
-  // It writes nothing but what it has just read, with this tab's unsaved walks.
-  claim before save(changed) { last newest() returned current and changed == current }
-  claim never uses Storage.set except [save]
+  claim never uses Storage.set except [save_newest]
 
   has_gone = @was_stored and not is_stored()
   @was_stored = is_stored()
   if has_gone { @unsaved = [] }
-  if @slot.has_failed { save(newest()) } else { @slot.read_again() }
+  if @slot.has_failed { save_newest() } else { @slot.read_again() }
   has_gone
 }
 
@@ -99,7 +105,7 @@ pub fn erase_everyone() {
   save(Household(id: fresh_id()))
 
   // With nothing saved, this tab has to know her by the id that other tabs will.
-  if @slot.has_failed { save(newest()) }
+  if @slot.has_failed { save_newest() }
 }
 
 // A save keeps any text that it would lose, under a key such as "notebook.unread".
