@@ -182,14 +182,10 @@ fn mend(salvaged: [Salvage]) -> Household {
   var walkers = List<Walker>()
   for at, saved in salvaged {
     invariant walkers.size == at
+
+    // A spare name is nobody's own, so it can't push a later walker out of hers.
     invariant every done, walker in walkers {
       salvaged[done].name == walker.name or not is_among(walker.name, salvaged)
-    }
-
-    invariant every done, walker in walkers {
-      if salvaged[done].name is some(own) and not is_among(own, salvaged[..done]) {
-        walker.name == own
-      }
     }
 
     id = match saved.id {

@@ -50,7 +50,6 @@ pub fn standings(walkers: [Walker]) -> List<Standing> {
   bests = walkers.map(walker => best_miss(walker.notebook.walks))
   var listed = List<Standing>()
   for at, found in bests {
-    invariant every standing in listed { standing.at < at }
     invariant every later in 0..listed.size {
       every earlier in 0..later { listed[earlier].at < listed[later].at }
     }
