@@ -6,7 +6,7 @@ A short game about how badly eyes measure light. You borrow a glowing coal and s
     stet test --scripts   # runs the tests, which need Chromium and Python 3
     stet prove            # proves the claims
 
-Press **Shade** (← or ↓) and **Fan** (→ or ↑), or hold one to go faster. **Enter** accepts the glow. A walk takes about two minutes, and is best with the screen's automatic brightness turned off.
+Press **Shade** (← or ↓) and **Fan** (→ or ↑), or hold one to go faster. **Enter** accepts the glow, and **Back** (Backspace) returns to the stop that you've just left. A walk takes about two minutes, and is best with the screen's automatic brightness turned off.
 
 It's written in Stet, whose pages are experimental.
 
@@ -18,12 +18,18 @@ It's written in Stet, whose pages are experimental.
 - **A verdict** is firm once a kind has three stops and its average push is beyond the ±. Short of that, two stops and an average beyond half the ± give a hint, which "could be chance". "Beyond" is strict, and judged without rounding.
 - **False firm verdicts** were measured on 1,000 simulated players whom no scenery affects, and whose matches scatter normally by 5 levels. 2.8% had one after three walks and 5.9% after ten, with a peak of 7.9% after six. 14% saw one at some time in those ten walks, and 61% had a hint after three. When each kind pushed them 12 levels its usual way, 98% had a firm verdict after three walks.
 
+## Going back
+- **"Back"** is offered at stops 2 to 11, and not on the way between them. You can go back to each stop once, and never twice running. Accepting stop 11 finishes the walk for good.
+- **The stop is as you left it,** with the same picture and level. The level that you then accept replaces the old one, and nothing records that you went back.
+- **Carrying on** is just as if you'd left that level the first time. The next stop keeps all that chance dealt it, which is the ember's starting level, the picture's seed and the number that breaks a tie. Any fanning or shading that you did there is forgotten.
+- **Its background is still the least certain kind,** going by the levels that now count. So it can change, but only if your new level, or a walk that you've finished in another tab meanwhile, changes which kinds are least certain.
+
 ## Walkers
 - **Each walker has a notebook** of her finished walks, which is kept in this browser. Her figures, verdicts and backgrounds come from it alone. A walk that's reloaded or given up isn't counted. A newcomer is "Me", and so is the owner of a notebook from before there were walkers.
 - **The button with her name,** on the first screen and the results, opens the list where walkers are chosen, added, renamed and removed. Adding one chooses her. Each tab keeps its own choice, and a freshly loaded page has the one that was made last.
 - **A name** is trimmed of any Unicode space, has 1 to 20 code points, and differs from the others, ignoring the case of A to Z. There are 30 walkers at most. Adding, renaming or removing is also refused if the browser won't save it. A walk that can't be saved still counts in its tab, and goes with the next save.
 - **A walk belongs to whoever borrowed the coal.** If another tab removes her, it ends there, and the page says that it isn't counted.
-- **"Compare eyes"** ranks everyone who has finished a walk by her best, which has the lowest average miss, judged without rounding. Ties share a rank, in the order that they were added. A walk that strictly beats all her earlier ones is "Your best walk yet", unless it's her first.
+- **"Compare eyes"** ranks everyone who has finished a walk by her best, which has the lowest average miss, judged without rounding. Ties share a rank, in the order that they were added. A walk that strictly beats all her earlier ones is "Your best walk yet", unless it's her first. "Close" and the backgrounds' names stay in sight as the list scrolls, and a firm verdict there is just "It looks brighter" or "It looks dimmer".
 - **"Remove"** takes her name and walks out of the browser, along with all the text that was set aside. A tab that had her chosen moves to the earliest walker left, or to a fresh "Me". **"Erase everyone"** leaves only a fresh "Me". Both ask first.
 - **A damaged walk,** which can't be read or breaks a rule, is left out whole, and the sound ones count in their order. If a walker's notebook isn't a list of walks at all, it's empty, and if none of the saved text can be read, there's only "Me". Her first screen and results say so, until she next finishes a walk. The next save sets damaged or older text aside, under "notebook.replaced" or "notebook.unread", which the page never reads.
 - **A damaged name,** which can't be read, breaks a rule or repeats an earlier one, becomes the first of "Walker 1", "Walker 2" and so on that nobody has. She keeps her walks. If saved text has more than 30 walkers, they're all kept, and no more can be added.
