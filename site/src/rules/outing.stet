@@ -2,7 +2,7 @@
 import ./background { Background, Seed, kinds }
 import ./evidence { is_least_certain, least_certain }
 import ./glow { Level, Tending, tended }
-import ./walk { Stop, Target, Walk, is_plain_stop }
+import ./walk { Stop, Target, Walk, is_plain_stop, stop_count }
 
 pub const weakest_gust = 8
 pub const strongest_gust = 24
@@ -18,12 +18,22 @@ pub data Luck { gust: Gust, seed: Seed, tie_break: Size }
 // At a stop, `level` is the ember's as it is now.
 pub type Place = lender | stop(Stop) | door
 
-pub type Outing { pub readonly walk: Walk, pub readonly place: Place }
+// The way back to the stop that she has just left. `dealt` is the luck of the stop that she'd turn
+// back from, which is kept for her return. `from` is that stop, as it was when she turned.
+pub type WayBack = closed | open(dealt: Luck) | taken(dealt: Luck, from: Stop)
+
+pub type Outing {
+  pub readonly walk: Walk,
+  pub readonly place: Place,
+  pub readonly way_back: WayBack = :closed,
+}
   claim (@place is :door) == @walk.is_home()
   claim if @place is :lender { @walk.stops.is_empty() }
   claim if @place is :stop(here) {
     (here.background == :plain) == is_plain_stop(@walk.stops.size)
   }
+  claim if @way_back is :open(_) { @place is :stop(_) and not @walk.stops.is_empty() }
+  claim if @way_back is :taken(_, _) { @place is :stop(_) and @walk.stops.size < stop_count - 1 }
 
 pub fn Outing.new(target: Target) -> Outing {
   claim result.walk.target == target and result.place is :lender
@@ -47,7 +57,7 @@ pub fn Outing.level(self) -> Level {
 // The ember can be fanned or shaded only at a stop, so she always studies the glow that she's held
 // to.
 pub fn Outing.tend(edit self, tending: Tending) {
-  claim @walk == old @walk
+  claim @walk == old @walk and @way_back == old @way_back
   claim match old @place {
     :stop(here) => @place == :stop(Stop { ..here, level: tended(here.level, tending) })
     else => @place == old @place
@@ -58,8 +68,10 @@ pub fn Outing.tend(edit self, tending: Tending) {
   }
 }
 
-// Records the ember as she has left it, and takes her on. `earlier` has her finished walks.
-pub fn Outing.move_on(edit self, earlier: List<Walk>, luck: Luck) {
+// Records the ember as she has left it, and takes her on. `earlier` has her finished walks. The
+// `fresh` luck is only for a stop that she hasn't been to.
+pub fn Outing.move_on(edit self, earlier: List<Walk>, fresh: Luck) {
+  spec luck = if old @way_back is :taken(kept, _) { kept } else { fresh }
   claim @walk.target == old @walk.target
   claim match old @place {
     :stop(left) => @walk.stops == old @walk.stops + [left]
@@ -80,8 +92,31 @@ pub fn Outing.move_on(edit self, earlier: List<Walk>, luck: Luck) {
     here.background == nth_of_tied(earlier + [@walk], luck.tie_break)
   }
 
+  spec is_first_arrival = old @way_back is not :taken(_, _)
+  claim @can_go_back()
+    == (@place is :stop(_) and 2 <= @walk.stops.size + 1 <= 11 and is_first_arrival)
+
+  (dealt, is_new) = if @way_back is :taken(kept, _) { (kept, false) } else { (fresh, true) }
   if @place is :stop(here) { @walk.leave(here) }
-  @place = if @walk.is_home() { :door } else { :stop(next_stop(@walk, earlier, luck)) }
+  @place = if @walk.is_home() { :door } else { :stop(next_stop(@walk, earlier, dealt)) }
+  @way_back = if is_new and 0 < @walk.stops.size < stop_count { :open(dealt) } else { :closed }
+}
+
+pub fn Outing.can_go_back(self) -> Bool { @way_back is :open(_) }
+
+// Takes her to the stop that she has just left, as she left it.
+pub fn Outing.go_back(edit self) {
+  claim not @can_go_back()
+  claim if not old @can_go_back() { identical(self, old self) }
+  claim if old @can_go_back() {
+    @place is :stop(here) and @walk.stops + [here] == old @walk.stops
+  }
+
+  claim @walk.target == old @walk.target
+
+  (:open(dealt), :stop(from)) = (@way_back, @place) else return
+  @place = :stop(@walk.take_back())
+  @way_back = :taken(dealt, from)
 }
 
 // Counts round the kinds that tie for least certain, so each gets an even share of the tie-breaks.

@@ -1,6 +1,7 @@
 import random
 import ./evidence { Verdict, gather }
 import ./samples { walk_of }
+import ./summary { summarize }
 
 const calm = Luck { gust: 10, seed: 0, tie_break: 0 }
 
@@ -112,4 +113,95 @@ test "fewer than 1 in 10 players whom no scenery affects are told that it does" 
 test "more than 9 in 10 players whom scenery pushes 12 levels are told so after three walks" {
   set_time_limit(120s)
   expect simulate_players(3, 12).count(walks => is_told_she_is_fooled(walks)) > 900
+}
+
+fn at_first_stop() -> Outing {
+  var outing = Outing(50)
+  outing.move_on([], calm)
+  outing
+}
+
+// She accepts each of these levels in turn, on her first walk.
+fn leave_at(edit outing: Outing, levels: [Level], luck: Luck = calm) {
+  for level in levels {
+    while outing.level() != level {
+      outing.tend(if outing.level() < level { :fan } else { :shade })
+    }
+
+    outing.move_on([], luck)
+  }
+}
+
+test "going back, case 1: the new level replaces a slip, and the next stop starts as before" {
+  var outing = at_first_stop()
+  leave_at(edit outing, [50], luck: Luck { gust: 20, seed: 2, tie_break: 0 })
+  second = outing.place
+  outing.move_on([], Luck { gust: -13, seed: 3, tie_break: 1 })
+  third = outing.place
+  outing.go_back()
+  expect outing.place == second and outing.level() == 70
+  leave_at(edit outing, [42])
+  expect outing.place == third and outing.level() == 37
+  leave_at(edit outing, [50; 9])
+  expect outing.walk.stops.map(it => it.level) == [50, 42, 50, 50, 50, 50, 50, 50, 50, 50, 50]
+  expect outing.walk.reading(1).effect == -8
+  expect summarize(outing.walk).typical_miss.to_fixed(1) == "0.7"
+}
+
+test "going back, case 3: mending a plain stop redraws the forgetting on both sides" {
+  var outing = at_first_stop()
+  leave_at(edit outing, [50, 50, 50, 50, 50, 70])
+  outing.go_back()
+  leave_at(edit outing, [55, 50, 50, 50, 50, 50])
+  expect outing.walk.readings().map(it => it.drift) == [0, 1, 2, 3, 4, 5, 4, 3, 2, 1, 0]
+  expect outing.walk.reading(4).effect == -4
+  expect summarize(outing.walk).typical_miss.to_fixed(1) == "0.5"
+}
+
+// Stop 9 is her second alley. Pushes of 0 and 20 leave it the least certain, and 0 and 0 don't.
+test "a slip that has been mended no longer steers the next background" {
+  var outing = at_first_stop()
+  leave_at(edit outing, [50; 8])
+  leave_at(edit outing, [70], luck: Luck { gust: -9, seed: 7, tie_break: 1 })
+  expect outing.place == :stop(Stop { background: :alley, seed: 7, level: 41 })
+  outing.go_back()
+  leave_at(edit outing, [50])
+  expect outing.place == :stop(Stop { background: :dark_stripe, seed: 7, level: 41 })
+}
+
+type Step = tend(Tending) | accept(Luck) | back
+
+// The model has a row for each stop that she has reached, and follows the ticket's words.
+test "any mix of tending, accepting and going back keeps the rules" (steps: List<Step>) {
+  var outing = at_first_stop()
+  for _ in 0..each(0, 8) { outing.move_on([], calm) }
+  var levels: List<Int> = outing.walk.stops.map(it => Int(it.level)) + [60]
+  var starts = copy levels, at = levels.size - 1
+  var revisited = Set<Int>(), has_just_gone_back = false
+  for step in steps {
+    can_go_back = 1 <= at <= 10 and not revisited.has(at - 1) and not has_just_gone_back
+    expect outing.can_go_back() == can_go_back
+    match step {
+      :tend(tending) => {
+        outing.tend(tending)
+        if at <= 10 { levels[at] = tended(levels[at], tending) }
+      }
+      :accept(luck) => {
+        outing.move_on([], luck)
+        (at, has_just_gone_back) = (min(at + 1, 11), false)
+        if at == starts.size { starts.push(50 + luck.gust) }
+        levels = levels[..at] + [starts[at]]
+      }
+      :back => {
+        outing.go_back()
+        if can_go_back {
+          (at, has_just_gone_back) = (at - 1, true)
+          revisited.add(at)
+        }
+      }
+    }
+
+    expect outing.walk.stops.map(it => Int(it.level)) == levels[..at]
+    expect if at <= 10 { outing.level() == levels[at] } else { outing.place is :door }
+  }
 }

@@ -37,6 +37,13 @@ pub fn Walk.leave(edit self, stop: Stop) {
   @stops.push(stop)
 }
 
+// Undoes the latest `leave`.
+pub fn Walk.take_back(edit self) -> Stop {
+  claim @target == old @target and @stops + [result] == old @stops
+
+  @stops.pop() else panic("she has left a stop")
+}
+
 // These are in levels, and are positive where she left the ember brighter than she borrowed it.
 // `drift` is the part of the miss that's plain forgetting, and `effect` is the background's part.
 pub data Reading { miss: Int, drift: Int, effect: Int }
