@@ -30,9 +30,10 @@ pub fn paint(pen: Pen, edit stamp: Stamp, shot: Shot, motion: Motion) {
 fn paint_surroundings(pen: Pen, shot: Shot, motion: Motion) {
   along = eased(shot.progress)
   if shot.from is some(from) {
-    if along < 1.0 { scenery.paint_at(pen, from, -2.0 * reach * along) }
+    way = if shot.is_backward { -1.0 } else { 1.0 }
+    if along < 1.0 { scenery.paint_at(pen, from, way * -2.0 * reach * along) }
     if along > 0.0 {
-      scenery.paint_at(pen, shot.to, (2.0 * reach - 1.0) * (1.0 - along))
+      scenery.paint_at(pen, shot.to, way * (2.0 * reach - 1.0) * (1.0 - along))
     }
 
     girl.paint(pen, paces_between_stops * along, motion.shading)
