@@ -52,8 +52,12 @@ view Page() {
 
   fn press(event: KeyEvent) {
     if event.key == "Enter" { press_enter(event) }
-    if game.outing is not none and @listener.press(event, controls.commands) is some(tending) {
-      game.tend(tending)
+    if game.outing is none { return }
+    match @listener.press(event, controls.commands) {
+      some(:tend(tending)) => game.tend(tending)
+      // A key that went down on the way mustn't turn her round as she arrives.
+      some(:go_back) => if not event.repeat { game.go_back() }
+      none => {}
     }
   }
 

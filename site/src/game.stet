@@ -68,6 +68,14 @@ pub fn move_on() {
   walk()
 }
 
+pub fn go_back() {
+  var current = @outing else return
+  if @is_walking or not current.can_go_back() { return }
+  current.go_back()
+  @outing = current
+  walk()
+}
+
 pub fn give_up() {
   walk.stop()
   @outing = none

@@ -1,8 +1,8 @@
 // The ember can only be judged while its whole picture and the buttons are in sight together.
 import json
 import random { Rng }
-import test_tabs { BrowserTab, css }
-import ./player { go, open_game, open_household, open_with_saved }
+import test_tabs { BrowserTab, css, wait }
+import ./player { go, open_at_first_stop, open_game, open_household, open_with_saved }
 import ./rules/samples { notebook_text, walk_of, walk_p }
 
 with test_tabs
@@ -63,6 +63,22 @@ test "in any window, a notice of damage is in sight, with the picture and the bu
     // The words can scroll, but the notice shows without that.
     (notice, words) = (tab.bounding_box(css(".damage")), tab.bounding_box(css(".prompt")))
     expect notice.y + notice.height <= words.y + words.height
+  }
+}
+
+test "Back fits the tightest windows, and no button moves when it appears" {
+  set_time_limit(120s)
+  windows = [(320, 256), (400, 256), (560, 256), (320, 540), (861, 540), (1061, 540)]
+  tab = open_at_first_stop()
+  tab.set_frame_rate(1)
+  for (width, height) in windows {
+    tab.resize(width, height)
+    tab.click("That’s the glow")
+    on_the_way = tab.bounding_boxes(css(".tend, #move-on")).map(box => (box.x, box.width))
+    wait(2s)
+    expect tab.bounding_boxes(css(".tend, #move-on")).map(box => (box.x, box.width)) == on_the_way
+    expect tab.is_visible("Back") and not tab.overflows_horizontally(css("html, .buttons button"))
+    expect is_in_sight(tab, "canvas.street, .prompt, .buttons button", width, height)
   }
 }
 

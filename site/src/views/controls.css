@@ -14,10 +14,18 @@
 .buttons button { min-height: 54px; padding-inline: 20px; font-size: 1rem; }
 .tend { min-width: 136px; user-select: none; -webkit-user-select: none; touch-action: none; }
 .keys :global(kbd) { font-family: system-ui, sans-serif; font-size: 0.85rem; }
-.tend .keys :global(kbd kbd) { border-color: #70747d; color: inherit; }
+:is(.tend, .back) .keys :global(kbd kbd) { border-color: #70747d; color: inherit; }
+
+/* It keeps its room on the way, so that no button moves from under her finger as she arrives. */
+.back:disabled { visibility: hidden; }
 
 @media (hover: none), (width <= 640px), (height < 540px) {
   .keys { display: none; }
+}
+
+/* The words need the room more than this long key's name does. */
+@media (width <= 1060px) {
+  .back .keys { display: none; }
 }
 
 /* The buttons go under the words. */
@@ -27,9 +35,11 @@
   .prompt h2 { font-size: 1.25rem; }
   /* Smaller words leave room for a notice of damage. */
   .prompt :global(.damage) ~ p { font-size: 0.88rem; }
-  .buttons { display: grid; grid-template-columns: 1fr 1fr; }
+  .buttons { display: grid; grid-template-columns: repeat(6, minmax(0, 1fr)); }
   .buttons .primary { grid-column: 1 / -1; }
-  .tend { min-width: 0; }
+  .tend { grid-column: span 3; min-width: 0; }
+  .back { grid-area: 2 / span 2; }
+  .back ~ .primary { grid-column: 3 / -1; }
 }
 
 /* A short window gives the controls a fixed room, in which the words scroll if they must. */
@@ -44,4 +54,10 @@
 @media (height < 540px) and (width < 560px) {
   .buttons { display: flex; gap: 6px; }
   .buttons button { flex: auto; }
+}
+
+/* Four buttons share that row only if they're trimmed. */
+@media (height < 540px) and (width < 400px) {
+  .buttons button { padding-inline: 6px; font-size: 0.95rem; }
+  .tend :global(svg) { display: none; }
 }

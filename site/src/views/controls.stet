@@ -10,11 +10,14 @@ import ./damage_notice { DamageNotice, RemovalNotice }
 const time_before_repeat = 350ms
 const time_between_repeats = 60ms
 
-pub const commands: List<Command<Tending>> = [
-  Command { id: :shade, label: "Shade", keys: "left" },
-  Command { id: :shade, label: "Shade", keys: "down" },
-  Command { id: :fan, label: "Fan", keys: "right" },
-  Command { id: :fan, label: "Fan", keys: "up" },
+pub type Shortcut = tend(Tending) | go_back
+
+pub const commands: List<Command<Shortcut>> = [
+  Command { id: :tend(:shade), label: "Shade", keys: "left" },
+  Command { id: :tend(:shade), label: "Shade", keys: "down" },
+  Command { id: :tend(:fan), label: "Fan", keys: "right" },
+  Command { id: :tend(:fan), label: "Fan", keys: "up" },
+  Command { id: :go_back, label: "Back", keys: "backspace" },
 ]
 
 pub view Welcome() {
@@ -43,6 +46,12 @@ pub view Controls(outing: Outing) {
     <div class="prompt" role="status"><h2>{@title}</h2><p>{@advice}</p></div>
     // The key starts the buttons afresh at each place, so a press never carries over to the next.
     <div class="buttons" key={outing.walk.stops.size}>
+      if outing.can_go_back() {
+        <button class="back" disabled={game.is_walking} on.click={game.go_back()}>
+          "Back"
+          <span class="keys" aria-hidden="true"><KeyCaps keys="backspace"/></span>
+        </button>
+      }
       if outing.place is :stop(_) {
         <TendButton tending={:shade}/>
         <TendButton tending={:fan}/>
@@ -70,6 +79,8 @@ fn words(outing: Outing, is_walking: Bool) -> (Text, Text) {
     :lender if is_walking => ("Off to the neighbor’s…", "There’s a coal to spare.")
     :lender =>
       ("Study this glow.", "Take your time. You won’t be shown it again until you’re home.")
+    :stop(_) if is_walking and outing.way_back is :taken(_, _) =>
+      ("Walking back…", "The ember will be as you left it.")
     :stop(_) if is_walking => ("Walking on…", "Wind and rain are getting at the coal.")
     :stop(here) => (
       "Stop {outing.walk.stops.size + 1} of {stop_count}: {here.background.label}",
