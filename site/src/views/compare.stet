@@ -60,7 +60,7 @@ pub view Comparison(walkers: List<Walker>, on.close) {
       <data_table.Table table={@eyes} label="Each background’s effect on each walker">
         view cell(row, field) {
           if Background.from_name(field) is some(kind) {
-            finding = row_for(gather(walkers[row.at].notebook.walks, kind))
+            finding = row_for(gather(walkers[row.at].notebook.walks, kind), is_to_her: false)
             <div class="finding" class.stands-out={finding.is_firm}>
               <b>{push_text(finding)}</b>" "<VerdictText row={finding}/>
             </div>

@@ -25,8 +25,8 @@ test "case 2: each walker who has finished a walk is listed, with her own figure
   expect tab.texts(css(".eyes bdi")) == ["Ben", "Me"]
   expect cells(tab, 1)[0] == "0.0 ± 24.7 Can’t tell yet"
   expect cells(tab, 2) == [
-    "−8.0 ± 5.0 It looks brighter, so you shade it",
-    "+12.0 ± 5.0 It looks dimmer, so you fan it",
+    "−8.0 ± 5.0 It looks brighter",
+    "+12.0 ± 5.0 It looks dimmer",
     "−3.0 ± 10.0 Can’t tell yet",
     "+4.0 ± 10.0 Can’t tell yet",
     "−2.0 ± 10.0 Can’t tell yet",

@@ -33,23 +33,26 @@ const columns = [
   data_table.column("verdict", "To your eyes"),
 ]
 
-table verdict_text(verdict: Verdict) -> Str {
-  :untried          => "Not met yet"
-  :unclear          => "Can’t tell yet"
-  :perhaps_brighter => "Perhaps brighter, but it could be chance"
-  :perhaps_dimmer   => "Perhaps dimmer, but it could be chance"
-  :looks_brighter   => "It looks brighter, so you shade it"
-  :looks_dimmer     => "It looks dimmer, so you fan it"
+// Only her own notebook speaks to her, and says what she does about it.
+table verdict_text(verdict: Verdict, is_to_her: Bool) -> Str {
+  :untried          | _     => "Not met yet"
+  :unclear          | _     => "Can’t tell yet"
+  :perhaps_brighter | _     => "Perhaps brighter, but it could be chance"
+  :perhaps_dimmer   | _     => "Perhaps dimmer, but it could be chance"
+  :looks_brighter   | true  => "It looks brighter, so you shade it"
+  :looks_brighter   | false => "It looks brighter"
+  :looks_dimmer     | true  => "It looks dimmer, so you fan it"
+  :looks_dimmer     | false => "It looks dimmer"
 }
 
-pub fn row_for(evidence: Evidence) -> Row {
+pub fn row_for(evidence: Evidence, is_to_her: Bool = true) -> Row {
   (estimate, verdict) = (evidence.estimate(), evidence.verdict())
   Row {
     background: evidence.background.label,
     stops: evidence.effects.size,
     mean: estimate?.mean,
     margin: estimate?.margin,
-    verdict: verdict_text(verdict),
+    verdict: verdict_text(verdict, is_to_her),
     is_firm: verdict is :looks_brighter | :looks_dimmer,
   }
 }
