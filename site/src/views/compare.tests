@@ -1,6 +1,7 @@
 import json
 import test_tabs { BrowserTab, css }
 import ../player { choose, go, heading, open_household, ranking }
+import ../rules/background { kinds }
 import ../rules/samples { household_of, walk_missing_by, walk_p, walk_pushed_by, walk_q }
 
 with test_tabs
@@ -63,6 +64,42 @@ test "all of a class of 30 are listed, and a kind that one hasn't met says so" {
   expect ranking(tab) == names.map(name => "1 {name} 1 0.8")
   tab.click("Compare eyes")
   expect cells(tab, 30)[..2] == ["−9.0 ± 20.0 Can’t tell yet", "Not met yet"]
+}
+
+// Whether all that match are between `top` and the bottom of the dialog.
+fn is_shown_below(tab: BrowserTab, target: Str, top: F64) -> Bool {
+  dialog = tab.bounding_box(css("dialog"))
+  boxes = tab.bounding_boxes(target)
+  not boxes.is_empty()
+    and boxes.all(box => top <= box.y and box.y + box.height <= dialog.y + dialog.height)
+}
+
+test "going back, case 6: at the last of 30 rows, Close and the backgrounds' names are in sight" {
+  set_time_limit(120s)
+  names = List.filled_by(30, at => "Pupil {at}")
+  tab = open_household(names.map(name => (name[..], List.filled(2, walk_p))))
+  tab.set_frame_rate(1)
+  for (width, height) in [(1280, 800), (769, 400), (390, 844), (320, 256)] {
+    tab.resize(width, height)
+    tab.click("Compare eyes")
+    tab.scroll_by(css("dialog"), 0.0, 50_000.0)
+    bar = tab.bounding_box(css("dialog header"))
+    expect is_shown_below(tab, "Close", tab.bounding_box(css("dialog")).y)
+    expect is_shown_below(tab, css(".eyes tr:last-child td:last-child"), bar.y + bar.height)
+
+    // In a narrower window each row is a card, which has the names in it.
+    if width > 768 {
+      expect tab.texts(css(".eyes thead th"))[1..] == kinds.map(kind => Text(kind.label))
+      expect is_shown_below(tab, css(".eyes thead th"), bar.y + bar.height)
+    }
+
+    expect cells(tab, 30)[..2] == ["−8.0 ± 5.0 It looks brighter", "+12.0 ± 5.0 It looks dimmer"]
+    tab.click("Close")
+  }
+
+  tab.click("Your last walk")
+  expect tab.texts(css(".notebook .firm"))
+    == ["It looks brighter, so you shade it", "It looks dimmer, so you fan it"]
 }
 
 test "an open comparison follows another tab's removal" {
