@@ -93,8 +93,8 @@ pub fn Outing.move_on(edit self, earlier: List<Walk>, fresh: Luck) {
   }
 
   spec is_first_arrival = old @way_back is not :taken(_, _)
-  claim @can_go_back()
-    == (@place is :stop(_) and 2 <= @walk.stops.size + 1 <= 11 and is_first_arrival)
+  claim @can_go_back() == (@place is :stop(_) and not @walk.stops.is_empty() and is_first_arrival)
+  claim @way_back is not :taken(_, _) and @settled() >= old @settled()
 
   (dealt, is_new) = if @way_back is :taken(kept, _) { (kept, false) } else { (fresh, true) }
   if @place is :stop(here) { @walk.leave(here) }
@@ -114,9 +114,21 @@ pub fn Outing.go_back(edit self) {
 
   claim @walk.target == old @walk.target
 
+  // The stop wasn't settled, and now it is, so she can't go back to it again.
+  claim if old @can_go_back() { old @settled() <= @walk.stops.size < @settled() }
+
   (:open(dealt), :stop(from)) = (@way_back, @place) else return
   @place = :stop(@walk.take_back())
   @way_back = :taken(dealt, from)
+}
+
+// How many stops, from the first, she can no longer go back to. Nothing ever lowers it.
+spec fn Outing.settled(self) -> Int {
+  match @way_back {
+    :open(_) => @walk.stops.size - 1
+    :closed => @walk.stops.size
+    :taken(_, _) => @walk.stops.size + 1
+  }
 }
 
 // Counts round the kinds that tie for least certain, so each gets an even share of the tie-breaks.
@@ -144,4 +156,41 @@ fn next_background(walk: Walk, earlier: List<Walk>, luck: Luck) -> Background {
 pub proof fn the_glow_is_always_in_reach(level: Level, target: Target) {
   claim if level < target { tended(level, :fan) == level + 1 }
   claim if level > target { tended(level, :shade) == level - 1 }
+}
+
+// The outing after any amount of fanning and shading, which changes nothing but the level.
+fn Outing.tended_to(self, level: Level) -> Outing {
+  :stop(here) = @place else return self
+  Outing { ..self, place: :stop(Stop { ..here, level }) }
+}
+
+// Going back is no way to fish. Whatever she did at the next stop, and whatever is rolled the
+// second time, she ends up just where she'd have been if she had never slipped.
+pub proof fn a_mended_slip_leaves_no_trace(
+  start: Outing,
+  earlier: List<Walk>,
+  luck: Luck,
+  second_luck: Luck,
+  slip: Level,
+  fiddled: Level,
+  meant: Level,
+) {
+  claim if moved_on(start.tended_to(meant), earlier, luck) is some(careful)
+      and moved_on(start.tended_to(slip), earlier, luck) is some(slipped)
+      and slipped.can_go_back()
+      and gone_back(slipped.tended_to(fiddled)) is some(returned)
+      and moved_on(returned.tended_to(meant), earlier, second_luck) is some(mended) {
+    mended.walk == careful.walk and mended.place == careful.place
+  }
+}
+
+// These two are optional only so that a claim can speak of the calls that return.
+fn moved_on(take outing: Outing, earlier: List<Walk>, luck: Luck) -> Outing? {
+  outing.move_on(earlier, luck)
+  outing
+}
+
+fn gone_back(take outing: Outing) -> Outing? {
+  outing.go_back()
+  outing
 }
