@@ -13,7 +13,8 @@ with open_game() as game:
     game.call("Page.addScriptToEvaluateOnNewDocument", source=ENLARGE)
     game.call("Page.reload")
     see(game, "1 saved walk couldn’t be read")
-    for button in ["Borrow a coal", "I’ll remember it"] + 11 * ["That’s the glow"] + ["Line them up"]:
+    stops = 10 * ["That’s the glow"] + ["Back"] + 2 * ["That’s the glow"]
+    for button in ["Borrow a coal", "I’ll remember it", *stops, "Line them up"]:
         press(game, button)
     see(game, "Your eyes, after")
     assert game.evaluate("JSON.parse(localStorage.notebook).walkers[0].notebook.walks.length") == 9000
