@@ -44,28 +44,30 @@ It's written in Stet, whose pages are experimental.
 - It has been tried only in Chromium.
 
 ## Its rules
+The proofs cover the game's rules, and hardly any of the page around them. **Unless a row says otherwise, it's only tested that the page gives the rules the right walker and walks, shows their answers, and saves them.** So nothing proves that a finished walk reaches the browser's storage, or stays there when another tab saves.
+
 | Rule | Proved | Only tested |
 |-|-|-|
 | The brightness is a whole-number level | A level is a whole number from 0 to 100. Fanning or shading moves it by one, up to those limits, and only at a stop. A higher level gives each spot of the coal a different color, with no channel darker. | That clicks, keys and long presses do this, and that keys do nothing on the way between stops. A long press ends when it's let go or interrupted, or the window loses the focus. |
-| Scenery never tints the ember | Each pixel of the coal's image is either wholly clear, or wholly opaque in the color for its level. That code is told nothing of the scenery. | The coal's shape, and that the image reaches the screen unchanged. Tests compare every pixel of the ember in screenshots, on every background and at the door, at six pixel ratios from 0.9 to 3, and in motion at two. |
+| Scenery never tints the ember | Each pixel of the coal's image is either wholly clear, or wholly opaque in the color for its level, whatever the scenery. | The coal's shape, and that the image reaches the screen unchanged. Tests compare every pixel of the ember in screenshots, on every background and at the door, at six pixel ratios from 0.9 to 3, and in motion at two. |
 | The glow is drawn for each walk | The glow is from 38 to 62, and nothing that you do on the walk changes it. | That it's drawn afresh for each walk, with each level as likely. |
-| The ember is disturbed at each stop | Unless you've come back to it, it starts 8 to 24 levels from the borrowed glow. The level that you last leave is the one that's recorded. | That the weather is drawn afresh for each new stop, with each strength and direction as likely. |
-| Going back mends one stop, once | There's a way back just when you've first reached one of stops 2 to 11. It leads to the last stop that you left, as you left it, and changes no other. It's never open twice running, or twice to one stop, and never leads to the lender. Once you've carried on, the stops behind you and the one that you're at are just as if you'd left the new level the first time, whatever you did in between and whatever is rolled. That takes your earlier walks to have stayed the same. | That the button and the key do this, and when they're offered. That they do nothing on the way or during a question. That the picture is painted the same, that the way back doesn't start from the borrowed glow, and what the results and the notebook then show. |
+| The ember is disturbed at each stop | It starts 8 to 24 levels from the borrowed glow, except at a stop that you've gone back to. The level that you last leave is the one that's recorded. | That the weather is drawn afresh for each new stop, with each strength and direction as likely. |
+| Going back mends one stop, once | You can go back only from stops 2 to 11, and always can on first reaching one. You return to the last stop that you left, as you left it, and no other changes. You never go back twice running, twice to one stop, or to where you studied the coal. When you carry on, the walk is as if you'd left the new level the first time, provided that your earlier walks haven't changed. So the next ember starts where it did before, but its background may differ. | That the button and the key do this, and when they're offered. That they do nothing on the way or during a question. That the picture is painted the same, and that the way back gives no second look at the borrowed glow. |
 | Every walk has plain stops | Stops 1, 6 and 11 of a finished walk are plain, and no others are. | That they're painted in the gray of the first wall, and that the strip has nothing on it but that gray and the embers. |
-| Surroundings are generated, and push in different directions | The tone behind the ember is no lighter than the plain wall for three kinds, and no darker for the other three. Each kind has a tone, behind or beside the ember, that differs from the wall's by at least 40 out of 255. A stop keeps the seed that it's dealt. | That the tones beside the ember are dark or pale as each illusion needs, which is all that tells the two tiles apart. That the tones are painted, that each stop is dealt a new seed, and that the seed changes the picture. |
-| The next background is the least certain kind | A kind's evidence is the pushes at its own stops, on the earlier walks and this one. As you walk on to a stop that isn't plain, no kind is more uncertain, by the formula above, than the one that's chosen. A tie is broken by counting round all the tied kinds, as far as a drawn number says. One that you haven't met comes before any that you have, and one whose pushes all agree is more certain than any with fewer stops. | That the page passes in your own saved walks and nobody else's, and draws a fair number for each tie. |
+| Surroundings are generated, and push in different directions | The patch behind the ember is no lighter than the plain wall for the three kinds that should make it look brighter, and no darker for the other three. In every kind, that patch or those beside it differ from the wall by at least 40 out of 255. A stop keeps its seed, which is the random number that its picture is made from. | That the patches beside the ember are dark or pale as each illusion needs, which is all that tells the two tiles apart. That they're painted so, that each stop is dealt a new seed, and that the seed changes the picture. |
+| The next background is the least certain kind | A stop that isn't plain gets the most uncertain kind, by the formula above, going by each kind's own pushes on the earlier walks and this one. A random number picks evenly among kinds that tie. A kind that you haven't met comes before any that you have, and one whose pushes all agree is more certain than any with fewer stops. | That the earlier walks are yours and nobody else's, and that the number is fairly drawn. |
 | A push is told apart from forgetting | The two add up to the miss. Between two plain stops that you've left, forgetting is the nearest whole level to the line between them. Past the latest, it's your miss there. What you do at other stops never moves it. If you leave every ember at one level, no scenery is blamed, and if you get every plain wall right, no forgetting is. | What the strip, the chart and the tables show. They're compared with answers that were worked out by hand. |
-| The results say no more than the stops do | A kind gets a firm verdict just when it has at least three stops and its average push is beyond four standard errors. Failing that, it gets a hint just when it has at least two and the average is beyond two standard errors. Both are in that push's direction. No stop pushed you further than the "strongest push", and "forgetting, by the door" is your miss at stop 11. | The averages, the ± that's printed and drawn, and the words. That fewer than 1 in 10 of those simulated players have a false firm verdict after three walks, or after ten. |
-| A walk counts only for its borrower | A notebook holds only finished walks. Recording one adds it to the notebook of the walker with the given id, keeps her others, and changes nobody else. If no walker has that id, nothing changes. Only moving on hands a walk in. | That the page gives the borrower's id, and saves each finished walk once. That her figures come from her own notebook. That each tab keeps its choice, and that two tabs keep each other's walks (but see Limits). |
+| The results say no more than the stops do | A kind gets a firm verdict just when it has at least three stops and its average push is beyond four standard errors. Failing that, it gets a hint just when it has at least two stops and the average is beyond two standard errors. Either one is "brighter" if you left the ember dimmer, and "dimmer" if you left it brighter. No stop pushed you further than the "strongest push", and "forgetting, by the door" is your miss at stop 11. | The averages, the ± that's printed and drawn, and the words. That fewer than 1 in 10 of those simulated players have a false firm verdict after three walks, or after ten. |
+| A walk counts only for its borrower | A notebook holds only finished walks. Recording one for a walker adds it to her notebook, keeps her other walks, and changes nobody else's. If she has been removed, nobody gets it. | That it's recorded once, and for the walker who borrowed the coal. That her figures come from her own notebook. That each tab keeps its choice, and that two tabs keep each other's walks (but see Limits, and REVIEWS.md). |
 | Changing one walker leaves the others alone | Adding, renaming or removing one keeps every other walker as she was, and in order. A renamed one keeps her notebook. | That each change starts from the newest saved text, even in a tab that was frozen or whose save had failed, and that one that can't be saved changes nothing. |
-| Names keep their rules | No two walkers have one id, or one name if the case of A to Z is ignored. The rules accept a name just when, once trimmed, it has 1 to 20 code points and is nobody else's, and a newcomer only if there are fewer than 30. Their refusal changes nothing. | The reasons that are given, and that a name is shown as it was typed. |
+| Names keep their rules | No two walkers share a name, ignoring the case of A to Z. A name is allowed just when, once trimmed, it has 1 to 20 code points and is nobody else's. A newcomer also needs there to be fewer than 30 walkers. A refusal for one of these reasons changes nothing. | The reasons that are given, and that a name is shown as it was typed. |
 | The best walk ranks first | Just those who have finished a walk are listed, once each, by their lowest total miss and then in the order that they were added. A rank is one more than the number of walkers who have done better. A walk is her best yet just when she has earlier ones, and its total is below them all. | That a walk's total is its misses without their signs. What the tables show, when "Compare eyes" is offered, and what stays in sight as it scrolls. |
-| A damaged walk costs no sound one | Of a damaged list's entries, just those that spell a finished walk within the rules are kept, unchanged and in order. The rest are counted as damaged. Mending names and ids keeps each walker's notebook, and any sound name that no earlier walker has. | That the saved text is split into those walkers and entries, that an undamaged one is read whole, and that an older notebook becomes Me's. Which spare name is given. That every figure, and the next background, is as for the sound walks alone. The notice, who sees it, and when it goes. |
-| Erasing and removing leave nothing behind | Each happens only after a yes. Erasing asks the browser to remove "notebook", and every key that begins with "notebook.". Removing takes her out of the household, and asks for those copies to go once that's saved. | That no stored text then holds her name or walks, whether it was sound, damaged or unreadable. That erasing works even if the browser refuses every write, and removing if storage is full. That declining removes nothing, and that other tabs follow, even after a failed save. |
+| A damaged walk costs no sound one | Once a damaged notebook has been split into walks, every sound one is kept, unchanged and in order, and the rest are counted as damaged. Mending a walker's name keeps her notebook, and a sound name stays unless an earlier walker has it. | Splitting the saved text into walkers and walks. That needs valid JSON, so text that's cut short, or has one character that breaks it, costs everyone's walks. That undamaged text is read whole, and that an older notebook becomes Me's. Which spare name is given. That every figure, and the next background, is as for the sound walks alone. The notice, who sees it, and when it goes. |
+| Erasing and removing leave nothing behind | The page does neither until you've said yes to a question. Erasing asks the browser to delete the saved household, and every copy that was set aside. A removal that isn't refused asks it to delete those copies. | That "Remove" takes out the walker whom it named, and saves the household without her. That no stored text then holds her name or walks, whether it was sound, damaged or unreadable. That erasing works even if the browser refuses every write, and removing if storage is full. That declining removes nothing, and that other tabs follow, even after a failed save. |
 | A phone shows enough | Nothing. | That the strip's embers are at least 20 pixels wide, in windows from 320 up. That a shop's window suits its sign was only looked at. |
 | The ember is in sight while you judge it | Nothing. | That the picture and the buttons fit the window together, in sizes drawn from 320 by 256 up. That the street and the strip come back after the browser's graphics restart. |
 
-The proofs are about calls that return, and don't rule out a panic. They stop at the files in site/src/rules/, apart from those about erasing and saving, which rely on Stet's experimental model of a page. Each saved walk is checked against its rules at run time, as it's read.
+The proofs don't rule out a panic, which is an error that stops an action partway. Those about erasing and removing rely on Stet's experimental model of a page. Each saved walk is checked against its rules at run time, as it's read.
 
 ## The code
 - site/src/rules/ has the rules and their claims, with no vars or views.
