@@ -22,6 +22,11 @@ FLAGS = [
 ] + (["--no-sandbox"] if os.environ.get("STET_NO_BROWSER_SANDBOX") == "1" else [])
 
 
+class QuietHandler(http.server.SimpleHTTPRequestHandler):
+    def log_message(self, *_):
+        pass
+
+
 class Browser:
     def __init__(self, profile):
         program = os.environ.get("CHROME_PATH", "chromium")
@@ -64,11 +69,11 @@ class Browser:
         self.process.wait()
 
 
-def until(what, holds):
-    deadline = time.monotonic() + 60
+def until(what, holds, seconds=60):
+    deadline = time.monotonic() + seconds
     while not holds():
         assert time.monotonic() < deadline, f"this never happened: {what}"
-        time.sleep(0.2)
+        time.sleep(0.02)
 
 
 def press(browser, label, within="body"):
@@ -98,11 +103,17 @@ def visit_with_one_walk(browser, address):
 
 
 @contextlib.contextmanager
-def open_game():
-    site = functools.partial(http.server.SimpleHTTPRequestHandler, directory=os.environ["SITE"])
+def open_browser():
+    site = functools.partial(QuietHandler, directory=os.environ["SITE"])
     server = http.server.ThreadingHTTPServer(("127.0.0.1", 0), site)
     threading.Thread(target=server.serve_forever, daemon=True).start()
     with tempfile.TemporaryDirectory(ignore_cleanup_errors=True) as profile:
         with contextlib.closing(Browser(profile)) as browser:
-            visit_with_one_walk(browser, f"http://127.0.0.1:{server.server_port}/")
-            yield browser
+            yield browser, f"http://127.0.0.1:{server.server_port}/"
+
+
+@contextlib.contextmanager
+def open_game():
+    with open_browser() as (browser, address):
+        visit_with_one_walk(browser, address)
+        yield browser

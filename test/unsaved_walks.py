@@ -1,0 +1,54 @@
+#!/usr/bin/env python3
+# Walks that were finished while storage was really full, with other tabs open.
+from support.tabs import household, run_cases
+
+CLASS = {name: 5 for name in ["Ana", "Ben", "Cy"] + [f"Pupil{number}" for number in range(27)]}
+CLASS_WITHOUT_CY = {name: count for name, count in CLASS.items() if name != "Cy"}
+
+
+# One of Cy's walks is damaged, and Ana's tab has one that it couldn't save. This gives Ben's tab.
+def open_damaged_class(profile):
+    saved = household(CLASS)
+    saved["walkers"][2]["notebook"]["walks"][1]["stops"][3]["level"] = 101
+    hers, his = profile.open_tabs(saved, "Ana", "Ben")
+    profile.fill_storage()
+    hers.finish_walk()
+    profile.make_room()
+    return his
+
+
+def a_walk_in_another_tab_is_kept(profile):
+    assert open_damaged_class(profile).finish_walk() == "Your eyes, after 6 walks"
+    profile.expect_in_the_end({**CLASS, "Ana": 6, "Ben": 6, "Cy": 4})
+
+
+def a_removal_in_another_tab_is_kept(profile):
+    his = open_damaged_class(profile)
+    assert his.stores("Cy") and his.stores(':100002,')
+    his.remove("Cy")
+    profile.expect_in_the_end({**CLASS_WITHOUT_CY, "Ana": 6})
+    assert not his.stores("Cy") and not his.stores(':100002,')
+
+
+def a_renaming_in_another_tab_is_kept(profile):
+    open_damaged_class(profile).rename("Cy", "Cyd")
+    profile.expect_in_the_end({**CLASS_WITHOUT_CY, "Ana": 6, "Cyd": 4})
+
+
+def a_tab_that_hears_late_undoes_nothing(profile):
+    hers, his = profile.open_tabs(household({"Ana": 1, "Ben": 1, "Cy": 1}), "Ana", "Ben")
+    profile.fill_storage()
+    hers.finish_walk()
+    profile.make_room()
+    hers.hold_up()
+    his.add("Dee")
+    his.remove("Cy")
+    profile.expect_in_the_end({"Ana": 2, "Ben": 1, "Dee": 0})
+
+
+run_cases(
+    a_walk_in_another_tab_is_kept,
+    a_removal_in_another_tab_is_kept,
+    a_renaming_in_another_tab_is_kept,
+    a_tab_that_hears_late_undoes_nothing,
+)
