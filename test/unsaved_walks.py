@@ -1,9 +1,12 @@
 #!/usr/bin/env python3
 # Walks that were finished while storage was really full, with other tabs open.
-from support.tabs import household, run_cases
+import json
+
+from support.tabs import household, run_cases, saved_walk
 
 CLASS = {name: 5 for name in ["Ana", "Ben", "Cy"] + [f"Pupil{number}" for number in range(27)]}
 CLASS_WITHOUT_CY = {name: count for name, count in CLASS.items() if name != "Cy"}
+TRACES_OF_CY = ["Cy", json.dumps(saved_walk(100_002), separators=(",", ":"))]
 
 
 # One of Cy's walks is damaged, and Ana's tab has one that it couldn't save. This gives Ben's tab.
@@ -24,10 +27,10 @@ def a_walk_in_another_tab_is_kept(profile):
 
 def a_removal_in_another_tab_is_kept(profile):
     his = open_damaged_class(profile)
-    assert his.stores("Cy") and his.stores(':100002,')
+    assert all(trace in his.stored_text() for trace in TRACES_OF_CY)
     his.remove("Cy")
     profile.expect_in_the_end({**CLASS_WITHOUT_CY, "Ana": 6})
-    assert not his.stores("Cy") and not his.stores(':100002,')
+    assert not any(trace in his.stored_text() for trace in TRACES_OF_CY)
 
 
 def a_renaming_in_another_tab_is_kept(profile):
@@ -46,9 +49,43 @@ def a_tab_that_hears_late_undoes_nothing(profile):
     profile.expect_in_the_end({"Ana": 2, "Ben": 1, "Dee": 0})
 
 
+def finish_unsaved_walks(profile, *tabs):
+    profile.fill_storage()
+    for tab in tabs:
+        tab.finish_walk()
+
+
+def two_tabs_that_failed_lose_nothing_to_a_walk(profile):
+    hers, his = profile.open_tabs(household({"Ana": 1, "Ben": 1}), "Ana", "Ben")
+    finish_unsaved_walks(profile, hers, his)
+    profile.make_room()
+    assert hers.finish_walk() == "Your eyes, after 3 walks"
+    profile.expect_in_the_end({"Ana": 3, "Ben": 2})
+
+
+def two_tabs_that_failed_lose_nothing_to_a_removal(profile):
+    hers, his, third = profile.open_tabs(household({"Ana": 1, "Ben": 1, "Cy": 9}), "Ana", "Ben", "Cy")
+    finish_unsaved_walks(profile, hers, his)
+    third.remove("Cy")
+    profile.expect_in_the_end({"Ana": 2, "Ben": 2})
+
+
+def a_removed_walkers_unsaved_walk_goes_to_nobody(profile):
+    hers, his = profile.open_tabs(household({"Ana": 1, "Ben": 1}), "Ana", "Ben")
+    finish_unsaved_walks(profile, hers)
+    profile.make_room()
+    his.remove("Ana")
+    his.add("Ana")
+    profile.expect_in_the_end({"Ben": 1, "Ana": 0})
+    assert his.stored_text().count("target") == 1
+
+
 run_cases(
     a_walk_in_another_tab_is_kept,
     a_removal_in_another_tab_is_kept,
     a_renaming_in_another_tab_is_kept,
     a_tab_that_hears_late_undoes_nothing,
+    two_tabs_that_failed_lose_nothing_to_a_walk,
+    two_tabs_that_failed_lose_nothing_to_a_removal,
+    a_removed_walkers_unsaved_walk_goes_to_nobody,
 )

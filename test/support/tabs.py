@@ -112,8 +112,8 @@ class Tab:
         self.browser.tab = self.session
         self.browser.send("Runtime.evaluate", expression="for (const end = Date.now() + 1000; Date.now() < end;);")
 
-    def stores(self, words):
-        return self.evaluate(f"JSON.stringify([localStorage, sessionStorage]).includes('{words}')")
+    def stored_text(self):
+        return self.evaluate("[localStorage, sessionStorage].flatMap(Object.entries).filter(([key]) => key != 'filler').join()")
 
     def counts(self):
         self.open_walkers()
