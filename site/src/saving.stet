@@ -75,6 +75,9 @@ pub fn rename_walker(id: WalkerId, typed: Str) {
 // Returns true if the saved text has gone. The "Me" who's left then has the first one's id, but is
 // someone else.
 pub fn follow_other_tabs() -> Bool {
+  // Nobody asked for this, so it may come at the very moment of another tab's save. The browser has
+  // no lock, and this tab's copy may be out of date, so it mustn't touch the saved household.
+  claim never uses save
   claim never uses Storage.set except [save_newest]
 
   has_gone = @was_stored and not is_stored()
