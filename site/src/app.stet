@@ -6,6 +6,7 @@ import ./saving
 import ./views/controls { Controls, Welcome }
 import ./views/doorstep { Doorstep }
 import ./views/street { Street }
+import ./views/unsaved_notice { UnsavedNotice }
 import ./views/walker_bar { WalkerBar }
 
 // Erasing and removing each need a yes.
@@ -78,6 +79,7 @@ view Page() {
         if game.outing is some(outing) { <Controls outing={outing}/> } else { <Welcome/> }
       </div>
     }
+    if game.has_unsaved { <UnsavedNotice/> }
     <dialog.ConfirmDialog/>
   </main>
 }

@@ -10,7 +10,9 @@ import ./saving
 const walking_time = 1800ms
 const gesture_time = 250ms
 
-live chosen_last = storage.slot("walker", first_id)
+live chosen_last = storage.slot("walker", first_id, shows_notice: false)
+
+pub live has_unsaved = saving.has_unsaved or @chosen_last.has_failed
 
 // Only `turn_to` changes this, and that ends any walk. So a walk is always its borrower's.
 var chosen: WalkerId = @chosen_last.value

@@ -1,16 +1,26 @@
 // The household, as this browser keeps it for all its tabs.
 import storage
-import ./rules/household { Household, Refusal, WalkerId, read_household }
+import ./late_walks { LateWalk }
+import ./rules/household { Arrival, Household, Refusal, WalkerId, read_household }
 import ./rules/notebook { Notebook }
 import ./rules/walk { Walk }
 
 pub const key = "notebook"
 
-live slot = storage.slot(key, Household(), from_text: read_household)
-pub live household = @slot.found else stand_in(@slot.is_unreadable)
+live slot = storage.slot(key, Household(), from_text: read_household, shows_notice: false)
 
-// The walks that this tab couldn't save, each with its borrower. They still count here.
-var unsaved: List<(WalkerId, Walk)> = []
+// After a failed save, the slot holds on to what it couldn't save, and stops following other tabs.
+// This has what the browser has, until the slot next saves.
+var reread: Household? = none
+
+var late = late_walks.read_all()
+
+// The walks that this tab couldn't save, oldest first. They still count here.
+var unsaved: List<Arrival> = []
+pub live has_unsaved = not @unsaved.is_empty()
+
+pub live household =
+  with_walks(@reread else @slot.found else stand_in(@slot.is_unreadable), @late, @unsaved)
 
 // Whether there was any saved text when this tab last looked.
 var was_stored = is_stored()
@@ -21,41 +31,58 @@ fn stand_in(is_unreadable: Bool) -> Household {
   if is_unreadable { Household(notebook: Notebook.unreadable()) } else { Household() }
 }
 
-// After a failed save, the slot holds on to its whole household, and stops following other tabs.
-// So every save starts from the browser's own text, and can't bring back anyone who was removed.
-fn newest() -> Household {
-  saved = Storage.get(:local, key)
-  var current = read_household(saved else "") else stand_in(saved is not none)
-  for (borrower, walk) in @unsaved { current.record(borrower, walk) }
-  current
+// This is none if the saved text can't be read.
+fn readable() -> Household? {
+  read_household(Storage.get(:local, key) else return Household())
 }
 
-// `changed` has to come from `newest`.
-fn save(changed: Household) {
-  @slot.set(changed)
-  if not @slot.has_failed { @unsaved = [] }
+// Every save starts from the browser's own text, so it can't bring back anyone who was removed.
+fn newest() -> Household { readable() else stand_in(true) }
+
+fn with_walks(take saved: Household, stored: [LateWalk], held: [Arrival]) -> Household {
+  var whole = saved
+  for late_walk in stored { whole.record_once(late_walk.arrival) }
+  for arrival in held { whole.record(arrival.borrower, arrival.walk) }
+  whole
+}
+
+fn catch_up() {
+  @reread = if @slot.has_failed { newest() } else { none }
+  @late = late_walks.read_all()
   @was_stored = is_stored()
 }
 
-fn save_newest() {
-  // It writes nothing but what it has just read, with this tab's unsaved walks.
-  claim before save(changed) { last newest() returned current and changed == current }
-  claim never uses Storage.set except [save]
+// `changed` has to come from `newest`. It takes in the late walks, and this tab's unsaved ones.
+fn save(changed: Household) {
+  taken = late_walks.read_all()
+  @slot.set(with_walks(changed, taken, @unsaved))
+  if not @slot.has_failed {
+    for late_walk in taken { late_walk.delete() }
+    @unsaved = []
+  }
 
-  save(newest())
+  catch_up()
+}
+
+// Saves as many of this tab's unsaved walks as there's room for, each under a key of its own.
+fn save_late() {
+  if @unsaved.is_empty() { return }
+  saved = readable() else return
+  @unsaved.retain(arrival => saved.has(arrival.borrower))
+  while @unsaved.first() is some(oldest) and late_walks.add(oldest) { _ = @unsaved.remove(0) }
+  @late = late_walks.read_all()
 }
 
 pub fn record(borrower: WalkerId, walk: Walk) {
-  @unsaved.push((borrower, walk))
-  save_newest()
+  @unsaved.push(Arrival { borrower, walk })
+  save(newest())
+  save_late()
 }
 
 // A change to the walkers is refused unless it's saved, so that every tab has the same ones.
 fn save_or_refuse(changed: Household) {
   save(changed)
-  if not @slot.has_failed { return }
-  save_newest()
-  fail Refusal.unsaved
+  if @slot.has_failed { fail Refusal.unsaved }
 }
 
 pub fn add_walker(typed: Str) -> WalkerId {
@@ -78,12 +105,19 @@ pub fn follow_other_tabs() -> Bool {
   // Nobody asked for this, so it may come at the very moment of another tab's save. The browser has
   // no lock, and this tab's copy may be out of date, so it mustn't touch the saved household.
   claim never uses save
-  claim never uses Storage.set except [save_newest]
+  claim never uses Storage.set except [late_walks.add, LateWalk.delete]
 
   has_gone = @was_stored and not is_stored()
-  @was_stored = is_stored()
   if has_gone { @unsaved = [] }
-  if @slot.has_failed { save_newest() } else { @slot.read_again() }
+  if not @slot.has_failed { @slot.read_again() }
+  catch_up()
+  save_late()
+
+  // A walk may have been saved late just as its borrower was removed.
+  for late_walk in @late {
+    if not @household.has(late_walk.arrival.borrower) { late_walk.delete() }
+  }
+
   has_gone
 }
 
@@ -106,9 +140,6 @@ pub fn erase_everyone() {
   remove_copies()
   @unsaved = []
   save(Household(id: fresh_id()))
-
-  // With nothing saved, this tab has to know her by the id that other tabs will.
-  if @slot.has_failed { save_newest() }
 }
 
 // A save keeps any text that it would lose, under a key such as "notebook.unread".

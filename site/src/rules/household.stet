@@ -28,6 +28,10 @@ pub type Household { pub readonly walkers: List<Walker> }
 pub Walker is Json
 pub Household is Json
 
+// A walk on its way to its borrower's notebook.
+pub data Arrival { borrower: WalkerId, walk: Walk }
+pub Arrival is Json
+
 // `unsaved` is for the page, when the browser won't save a change.
 pub type Refusal = no_name | long_name | name_taken | full | gone | unsaved
 
@@ -135,6 +139,16 @@ pub fn Household.record(edit self, borrower: WalkerId, walk: Walk) {
 
   at = @walkers.find_where(walker => walker.id == borrower) else return
   @walkers[at].notebook.add(walk)
+}
+
+// A walk is known by its stops, whose seeds are too many to be drawn twice.
+fn Household.has_recorded(self, arrival: Arrival) -> Bool {
+  @walkers.any(walker => walker.id == arrival.borrower and walker.notebook.walks.has(arrival.walk))
+}
+
+// A walk that's moving into the household is stored in two places for a moment.
+pub fn Household.record_once(edit self, arrival: Arrival) {
+  if not @has_recorded(arrival) { @record(arrival.borrower, arrival.walk) }
 }
 
 // A saved household is read an entry at a time, and an entry a field at a time, so that damage to
