@@ -80,6 +80,18 @@ def a_removed_walkers_unsaved_walk_goes_to_nobody(profile):
     assert his.stored_text().count("target") == 1
 
 
+def unsaved_walks_dont_block_a_removal(profile):
+    [tab] = profile.open_tabs(household({"Me": 0, "Ben": 1, "Cy": 0}), "Me")
+    finish_unsaved_walks(profile, tab, tab)
+    for name in ["Ben", "Cy"]:
+        tab.remove(name)
+        assert name not in tab.stored_text()
+    assert tab.counts() == {"Me": 2}
+    profile.make_room()
+    tab.finish_walk()
+    profile.expect_in_the_end({"Me": 3})
+
+
 run_cases(
     a_walk_in_another_tab_is_kept,
     a_removal_in_another_tab_is_kept,
@@ -88,4 +100,5 @@ run_cases(
     two_tabs_that_failed_lose_nothing_to_a_walk,
     two_tabs_that_failed_lose_nothing_to_a_removal,
     a_removed_walkers_unsaved_walk_goes_to_nobody,
+    unsaved_walks_dont_block_a_removal,
 )
