@@ -79,11 +79,16 @@ class Tab:
     def add(self, name):
         self.open_walkers()
         self.submit("[placeholder=Name]", name)
-        until(f"{name} is added", lambda: self.texts(".who bdi") == [name], seconds=10)
+        self.expect_listed(name)
 
     def rename(self, name, new_name):
         self.press_in_list(f"Rename {name}")
         self.submit('[aria-label="New name"]', new_name)
+        self.expect_listed(new_name)
+
+    def expect_listed(self, name):
+        until(f"{name} is listed", lambda: name in self.counts() or self.texts(".refusal"))
+        assert self.texts(".refusal") == [], f"{name} was refused"
 
     def remove(self, name):
         self.press_in_list(f"Remove {name}")
@@ -148,8 +153,14 @@ class Profile:
         self.tabs[0].evaluate(FILL)
         self.settle()
 
-    def make_room(self):
-        self.tabs[0].evaluate("localStorage.removeItem('filler')")
+    # Two tabs that write at once can overfill storage, so this tries the room that it has made.
+    def make_room(self, characters=1 << 20):
+        self.tabs[0].evaluate(f"""
+          for (let fits = false; !fits;) {{
+            try {{ localStorage.room = 'x'.repeat({characters}); fits = true }}
+            catch {{ localStorage.filler = localStorage.filler.slice({max(characters // 4, 200)}) }}
+          }}
+          localStorage.removeItem('room')""")
         self.settle()
 
     # Every open tab has five seconds to show these, and then a freshly loaded page has to.
