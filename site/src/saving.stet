@@ -52,16 +52,20 @@ fn catch_up() {
   @was_stored = is_stored()
 }
 
-// `changed` has to come from `newest`. It takes in the late walks, and this tab's unsaved ones.
-fn save(changed: Household) {
-  taken = late_walks.read_all()
-  @slot.set(with_walks(changed, taken, @unsaved))
-  if not @slot.has_failed {
-    for late_walk in taken { late_walk.delete() }
-    @unsaved = []
-  }
-
+// `changed` has to come from `newest`. Returns false if the browser won't save it.
+fn save(changed: Household) -> Bool {
+  @slot.set(changed)
   catch_up()
+  not @slot.has_failed
+}
+
+// Moves the late walks, and this tab's unsaved ones, into the household if there's room.
+fn save_walks() {
+  taken = late_walks.read_all()
+  if taken.is_empty() and @unsaved.is_empty() { return }
+  if not save(with_walks(newest(), taken, @unsaved)) { return save_late() }
+  for late_walk in taken { late_walk.delete() }
+  (@late, @unsaved) = (late_walks.read_all(), [])
 }
 
 // Saves as many of this tab's unsaved walks as there's room for, each under a key of its own.
@@ -75,14 +79,13 @@ fn save_late() {
 
 pub fn record(borrower: WalkerId, walk: Walk) {
   @unsaved.push(Arrival { borrower, walk })
-  save(newest())
-  save_late()
+  save_walks()
 }
 
-// A change to the walkers is refused unless it's saved, so that every tab has the same ones.
+// A change to the walkers is refused unless it's saved, so that every tab has the same ones. It
+// goes by itself, since the walks that are waiting may not fit.
 fn save_or_refuse(changed: Household) {
-  save(changed)
-  if @slot.has_failed { fail Refusal.unsaved }
+  if not save(changed) { fail Refusal.unsaved }
 }
 
 pub fn add_walker(typed: Str) -> WalkerId {
@@ -90,6 +93,7 @@ pub fn add_walker(typed: Str) -> WalkerId {
   var changed = newest()
   changed.add(id, typed)
   save_or_refuse(changed)
+  save_walks()
   id
 }
 
@@ -97,6 +101,7 @@ pub fn rename_walker(id: WalkerId, typed: Str) {
   var changed = newest()
   changed.rename(id, typed)
   save_or_refuse(changed)
+  save_walks()
 }
 
 // Returns true if the saved text has gone. The "Me" who's left then has the first one's id, but is
@@ -125,30 +130,37 @@ pub fn follow_other_tabs() -> Bool {
 pub fn remove_walker(id: WalkerId) {
   claim after save_or_refuse(_) returned _ { remove_copies called }
   claim if succeeds { save_or_refuse returned _ }
+  claim before remove_copies(kept) { kept.all(late_walk => late_walk.arrival.borrower != id) }
 
   var changed = newest()
   changed.remove(id, fresh_id())
   save_or_refuse(changed)
-  remove_copies()
+  remove_copies(kept: @late.filter(late_walk => late_walk.arrival.borrower != id))
+  save_walks()
 }
 
 // Every key goes before the fresh "Me" is saved. Removing them works even when storage is full.
 pub fn erase_everyone() {
   claim Storage.set(:local, "notebook", none) called and remove_copies called
+  claim before remove_copies(kept) { kept.is_empty() }
 
   _ = Storage.set(:local, key, none)
   remove_copies()
   @unsaved = []
-  save(Household(id: fresh_id()))
+  _ = save(Household(id: fresh_id()))
 }
 
-// A save keeps any text that it would lose, under a key such as "notebook.unread".
-fn remove_copies() {
+// A save keeps any text that it would lose, under a key such as "notebook.unread". Late walks
+// have such keys too, and go unless they're `kept`.
+fn remove_copies(kept: [LateWalk] = []) {
   claim last Storage.keys(:local) returned names and every name in names {
-    if name.starts_with("notebook.") { Storage.set(:local, name, none) called }
+    if name.starts_with("notebook.") and kept.all(late_walk => late_walk.key != name) {
+      Storage.set(:local, name, none) called
+    }
   }
 
   for name in Storage.keys(:local) {
+    if kept.any(late_walk => late_walk.key == name) { continue }
     if name.starts_with("{key}.") { _ = Storage.set(:local, name, none) }
   }
 }

@@ -47,6 +47,15 @@ test "a walk that's saved late just as its borrower is removed is deleted" {
   expect walkers_listed(tab) == ["Ana 0 walks"] and keys_with(tab, "level") == []
 }
 
+test "a removal takes her late walks and any that can't be read, and keeps the others" {
+  tab = open_household([("Ana", []), ("Ben", [])])
+  tab.store(:local, "notebook.late.1", late_text(0, walk_p))
+  tab.store(:local, "notebook.late.2", late_text(1, walk_q))
+  tab.store(:local, "notebook.late.3", late_text(1, walk_q).first_bytes(300))
+  remove(tab, "Ben")
+  expect walkers_listed(tab) == ["Ana 1 walk"] and keys_with(tab, `"level":58`) == []
+}
+
 test "late walks are erased too, even one that can't be read" {
   tab = open_household([("Ana", [])])
   tab.store(:local, "notebook.late.1", late_text(0, walk_q))
