@@ -2,7 +2,8 @@
 import json
 import test_tabs { BrowserTab, css, wait }
 import ./player {
-  choose, keys_with, open_game, open_household, remove, rename, walk_home, walkers_listed,
+  choose, go, keys_with, level_shown, open_game, open_household, remove, rename, set_level,
+  walk_home, walkers_listed,
 }
 import ./rules/samples { household_of, walk_p, walk_q }
 
@@ -72,4 +73,39 @@ test "a choice that can't be saved has the notice too, until it's dismissed" {
   expect tab.is_visible(unsaved_notice)
   tab.click("Dismiss")
   expect not tab.is_visible(unsaved_notice)
+}
+
+// Frames are slow to draw, so there are few but where she looks at the ember.
+fn look_on_arriving(tab: BrowserTab, button: Str) {
+  tab.set_frame_rate(1)
+  go(tab, button)
+  tab.set_frame_rate(10)
+  wait(1s)
+}
+
+fn walk_above_the_glow(tab: BrowserTab, miss: Int) {
+  look_on_arriving(tab, "Borrow a coal")
+  glow = level_shown(tab)
+  for button in ["I’ll remember it"] + List.filled(10, "That’s the glow") {
+    look_on_arriving(tab, button)
+    set_level(tab, glow + miss)
+  }
+
+  tab.set_frame_rate(1)
+  go(tab, "That’s the glow")
+}
+
+test "a walk that's saved late goes before one that she finished after it" {
+  set_time_limit(300s)
+  (first, second) = (open_household([("Ana", [])]), open_game())
+  second.set_frame_rate(1)
+  first.set_storage_full(true)
+  walk_above_the_glow(first, 10)
+  first.set_storage_full(false)
+  walk_above_the_glow(second, 2)
+  wait(5s)
+  expect walkers_listed(open_game()) == ["Ana 2 walks"]
+  first.reload()
+  first.click("Your last walk")
+  expect first.texts(css(".stats dd"))[0] == "2.0" and first.is_visible("Your best walk yet")
 }
