@@ -42,7 +42,7 @@ fn newest() -> Household { readable() else stand_in(true) }
 fn with_walks(take saved: Household, stored: [LateWalk], held: [Arrival]) -> Household {
   var whole = saved
   for late_walk in stored { whole.record_once(late_walk.arrival) }
-  for arrival in held { whole.record(arrival.borrower, arrival.walk) }
+  for arrival in held { whole.record(arrival) }
   whole
 }
 
@@ -78,7 +78,8 @@ fn save_late() {
 }
 
 pub fn record(borrower: WalkerId, walk: Walk) {
-  @unsaved.push(Arrival { borrower, walk })
+  arrival = @household.arrival(borrower, walk)
+  @unsaved.push(arrival)
   save_walks()
 }
 

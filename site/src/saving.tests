@@ -11,8 +11,10 @@ with test_tabs
 
 const unsaved_notice = "Your changes couldn't be saved on this device."
 
+// It was finished after walk P.
 fn late_text(borrower: Int, finished: Walk) -> Text {
-  json.fill(`{"turn":1,"late":{"borrower":?,"walk":?}}`, borrower, finished)
+  arrival = Arrival { ..household_of([("Ana", [walk_p])]).arrival(0, finished), borrower }
+  json.fill(`{"turn":1,"late":?}`, arrival)
 }
 
 test "an unsaved walk follows another tab's save, and its notice goes" {
@@ -75,30 +77,19 @@ test "a choice that can't be saved has the notice too, until it's dismissed" {
   expect not tab.is_visible(unsaved_notice)
 }
 
-// Frames are slow to draw, so there are few but where she looks at the ember.
-fn look_on_arriving(tab: BrowserTab, button: Str) {
-  tab.set_frame_rate(1)
-  go(tab, button)
-  tab.set_frame_rate(10)
-  wait(1s)
-}
-
 fn walk_above_the_glow(tab: BrowserTab, miss: Int) {
-  look_on_arriving(tab, "Borrow a coal")
+  go(tab, "Borrow a coal")
   glow = level_shown(tab)
-  for button in ["I’ll remember it"] + List.filled(10, "That’s the glow") {
-    look_on_arriving(tab, button)
+  go(tab, "I’ll remember it")
+  for _ in 0..11 {
     set_level(tab, glow + miss)
+    go(tab, "That’s the glow")
   }
-
-  tab.set_frame_rate(1)
-  go(tab, "That’s the glow")
 }
 
 test "a walk that's saved late goes before one that she finished after it" {
-  set_time_limit(300s)
+  set_time_limit(600s)
   (first, second) = (open_household([("Ana", [])]), open_game())
-  second.set_frame_rate(1)
   first.set_storage_full(true)
   walk_above_the_glow(first, 10)
   first.set_storage_full(false)

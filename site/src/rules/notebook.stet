@@ -55,13 +55,41 @@ fn sound_walk(entry: Str) -> Walk? {
   if walk.is_home() { walk } else { none }
 }
 
-// A new walk ends the notice about damage.
-pub fn Notebook.add(edit self, walk: Walk) {
-  claim @walks == if walk.is_home() { old @walks + [walk] } else { old @walks }
+// This tells a walk from those that follow it, and takes little room.
+pub type Mark = Int
+
+fn mark_of(walk: Walk) -> Mark { walk.stops.sum(stop => stop.seed) }
+
+pub fn Notebook.last_mark(self) -> Mark? { mark_of(try @walks.last()) }
+
+// The place just after the walk with this mark, or the end if that walk has since been damaged.
+pub fn Notebook.place_after(self, previous: Mark?) -> Size {
+  claim result <= @walks.size
+  claim if previous == @last_mark() { result == @walks.size }
+
+  mark = previous else return 0
+  at = @walks.find_last_where(walk => mark_of(walk) == mark) else return @walks.size
+  at + 1
+}
+
+// `previous` is the notebook's last mark when she finished this walk, which ends the notice about
+// damage.
+pub fn Notebook.add(edit self, walk: Walk, previous: Mark?) {
+  spec at = old @place_after(previous)
+  claim @walks
+    == if walk.is_home() { (old @walks)[..at] + [walk] + (old @walks)[at..] } else { old @walks }
   claim @damaged_count == if walk.is_home() { 0 } else { old @damaged_count }
   claim @is_unreadable == (old @is_unreadable and not walk.is_home())
 
   if not walk.is_home() { return }
-  @walks.push(walk)
+  @walks.insert(@place_after(previous), walk)
   (@damaged_count, @is_unreadable) = (0, false)
+}
+
+// However late a walk is added, its place is after all that she had finished, and before all that
+// she has finished since.
+pub proof fn a_late_walk_keeps_its_place(then: Notebook, since: [Walk], now: Notebook) {
+  require now.walks == then.walks + since
+  require every walk in since { mark_of(walk) != then.last_mark() }
+  claim now.place_after(then.last_mark()) == then.walks.size
 }

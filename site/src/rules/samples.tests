@@ -42,12 +42,17 @@ pub const walk_p = walk_of(50, [50, 42, 62, 47, 54, 50, 48, 52, 42, 62, 50])
 // Her misses add up to 16. The alley pushes her +8 and then −8.
 pub const walk_q = walk_of(50, [50, 58, 50, 50, 50, 50, 50, 50, 42, 50, 50])
 
+pub fn finish(edit household: Household, borrower: Int, walk: Walk) {
+  arrival = household.arrival(borrower, walk)
+  household.record(arrival)
+}
+
 // The first is renamed from "Me". Each one's id is her place in the list, from 0.
 pub fn household_of(walkers: [(Str, List<Walk>)]) -> Household {
   var household = Household()
   for id, (name, walks) in walkers {
     if id == 0 { household.rename(id, name) } else { household.add(id, name) }
-    for walk in walks { household.record(id, walk) }
+    for walk in walks { finish(edit household, id, walk) }
   }
 
   household
