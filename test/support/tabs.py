@@ -96,6 +96,12 @@ class Tab:
         until("the question has gone", lambda: not self.texts("dialog.confirm"))
         assert self.texts(".refusal") == [], f"removing {name} was refused"
 
+    def erase_everyone(self):
+        self.open_walkers()
+        press(self, "Erase everyone", within="dialog")
+        press(self, "Erase", within="dialog.confirm")
+        until("the question has gone", lambda: not self.texts("dialog.confirm"))
+
     def walk_to_stop(self, number):
         if self.texts(".choice"):
             press(self, "Close", within="dialog")
