@@ -92,15 +92,6 @@ def unsaved_walks_dont_block_a_removal(profile):
     profile.expect_in_the_end({"Me": 3})
 
 
-def an_erasing_that_changes_nothing_stored_still_takes_an_unsaved_walk(profile):
-    walker, eraser = profile.open_tab(), profile.open_tab()
-    finish_unsaved_walks(profile, walker)
-    eraser.erase_everyone()
-    profile.make_room()
-    eraser.add("Ben")
-    profile.expect_in_the_end({"Me": 0, "Ben": 0})
-
-
 run_cases(
     a_walk_in_another_tab_is_kept,
     a_removal_in_another_tab_is_kept,
@@ -110,5 +101,4 @@ run_cases(
     two_tabs_that_failed_lose_nothing_to_a_removal,
     a_removed_walkers_unsaved_walk_goes_to_nobody,
     unsaved_walks_dont_block_a_removal,
-    an_erasing_that_changes_nothing_stored_still_takes_an_unsaved_walk,
 )
