@@ -1,4 +1,5 @@
 // The game's state, and all that the player can do to it.
+import browser
 import storage
 import ./rules/background { seed_count }
 import ./rules/glow { Tending }
@@ -108,6 +109,14 @@ task follow_removal {
 
 live other_tabs =
   storage.watch(saving.key, on.outside_change: if saving.follow_other_tabs() { turn_to_earliest() })
+
+task follow_erasing {
+  run while saving.has_unsaved
+
+  _ = await BroadcastChannel(saving.erasings).next_message()
+  saving.forget_unsaved()
+  turn_to_earliest()
+}
 
 pub fn erase_everyone() {
   saving.erase_everyone()

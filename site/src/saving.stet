@@ -1,4 +1,5 @@
 // The household, as this browser keeps it for all its tabs.
+import browser
 import storage
 import ./late_walks { LateWalk }
 import ./rules/household { Arrival, Household, Refusal, WalkerId, read_household }
@@ -6,6 +7,9 @@ import ./rules/notebook { Notebook }
 import ./rules/walk { Walk }
 
 pub const key = "notebook"
+
+// An erasing that can't save its fresh "Me" may leave storage as it was, so it tells this channel.
+pub const erasings = "erasings"
 
 live slot = storage.slot(key, Household(), from_text: read_household, shows_notice: false)
 
@@ -148,8 +152,10 @@ pub fn erase_everyone() {
   _ = Storage.set(:local, key, none)
   remove_copies()
   @unsaved = []
-  _ = save(Household(id: fresh_id()))
+  if not save(Household(id: fresh_id())) { BroadcastChannel(erasings).post_message(none) }
 }
+
+pub fn forget_unsaved() { @unsaved = [] }
 
 // A save keeps any text that it would lose, under a key such as "notebook.unread". Late walks
 // have such keys too, and go unless they're `kept`.
