@@ -1,0 +1,56 @@
+#!/usr/bin/env python3
+# With the browser's text enlarged, the ember and a stop's buttons are still in sight together.
+from support.chromium import press, see
+from support.tabs import run_cases
+
+# This lists whatever is out of the window, covered, or has a word that's split or sticks out.
+FAULTS = """{
+  const faults = []
+  const is_inside = (inner, outer) => inner.left >= outer.left - 0.5 && inner.right <= outer.right + 0.5
+    && inner.top >= outer.top - 0.5 && inner.bottom <= outer.bottom + 0.5
+  const view = new DOMRect(0, 0, document.documentElement.clientWidth, document.documentElement.clientHeight)
+  for (const part of document.querySelectorAll('canvas.street, .buttons button')) {
+    const box = part.getBoundingClientRect(), name = part.innerText || 'the picture'
+    const points = [0.1, 0.5, 0.9].map(along => [box.x + along * box.width, box.y + along * box.height])
+    if (!is_inside(box, view)) faults.push(`${name} is out of sight`)
+    else if (!points.every(point => part.contains(document.elementFromPoint(...point)))) faults.push(`${name} is covered`)
+    for (const text of [...part.childNodes].filter(node => node instanceof Text)) {
+      for (const word of text.data.matchAll(/\\S+/g)) {
+        const range = new Range()
+        range.setStart(text, word.index)
+        range.setEnd(text, word.index + word[0].length)
+        const pieces = range.getClientRects()
+        if (pieces.length != 1 || !is_inside(pieces[0], box)) faults.push(`${word[0]} isn't whole`)
+      }
+    }
+  }
+  const picture = document.querySelector('canvas.street')
+  if (Math.min(picture.clientWidth, picture.clientHeight) < 200) faults.push('the picture is too small')
+  faults
+}"""
+
+
+def enlarge(tab, font_size, width, height):
+    tab.call("Page.setFontSizes", fontSizes={"standard": font_size})
+    tab.call("Emulation.setDeviceMetricsOverride", width=width, height=height, deviceScaleFactor=1, mobile=False)
+
+
+def expect_in_sight(tab, setting):
+    faults = tab.evaluate(FAULTS)
+    assert faults == [], f"at {setting}: {faults}"
+
+
+def small_windows(profile):
+    tab = profile.open_tab()
+    for font_size in [32, 24]:
+        for window in [(320, 568), (360, 640), (568, 320), (667, 375)]:
+            enlarge(tab, font_size, *window)
+            tab.reload()
+            press(tab, "Borrow a coal")
+            for stop, button in enumerate(["I’ll remember it"] + 10 * ["That’s the glow"], start=1):
+                press(tab, button)
+                see(tab, f"Stop {stop} of 11")
+                expect_in_sight(tab, (font_size, window, stop))
+
+
+run_cases(small_windows)
