@@ -1,5 +1,7 @@
 #!/usr/bin/env python3
 # With the browser's text enlarged, the ember and a stop's buttons are still in sight together.
+import random
+
 from support.chromium import press, see
 from support.tabs import run_cases
 
@@ -53,4 +55,29 @@ def small_windows(profile):
                 expect_in_sight(tab, (font_size, window, stop))
 
 
-run_cases(small_windows)
+# Small windows are drawn as often as large, and the largest text as often as all the rest.
+def any_setting(rng):
+    sides = [least + rng.randrange(rng.choice([300, 1800])) for least in [320, 568]]
+    return rng.choice([32, rng.randint(17, 31)]), *rng.sample(sides, 2)
+
+
+# She has a notice of an unsaved walk too. The ember has to stay just as it was when she studied it.
+def any_window_and_size(profile):
+    rng = random.Random(1)
+    settings = [any_setting(rng) for _ in range(60)] + [(17, 320, 568), (17, 568, 320), (32, 568, 568)]
+    tab = profile.open_tab()
+    profile.fill_storage()
+    tab.finish_walk()
+    pictures = {}
+    for button, arrived in [("Walk again", "Study this"), ("I’ll remember it", "Stop 1"), ("That’s the glow", "Stop 2")]:
+        press(tab, button)
+        see(tab, arrived)
+        for setting in settings:
+            enlarge(tab, *setting)
+            tab.evaluate("document.getElementById('move-on').scrollIntoView({block: 'nearest'})")
+            expect_in_sight(tab, setting)
+            picture = tab.evaluate("document.querySelector('canvas.street').getBoundingClientRect().toJSON()")
+            assert pictures.setdefault(setting, picture) == picture, f"at {setting}, the picture moved"
+
+
+run_cases(small_windows, any_window_and_size)
