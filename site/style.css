@@ -84,3 +84,66 @@ canvas.street { height: min(100dvh - 240px, 640px); }
 @media (height < 540px) and (width >= 560px) {
   .play { grid-template: minmax(0, 1fr) / minmax(0, 1fr) 250px; }
 }
+
+/* This holds just when the browser's text is larger than the usual 16px. The sizes above then leave
+   too little room, so a walk fills the window, and its words scroll in whatever the buttons leave. */
+@media (width > calc((16.5px - 1em) * 100000)) {
+  main.walking {
+    display: grid;
+    grid-template: auto minmax(0, 1fr) / minmax(0, 1fr);
+    height: max(100dvh, 256px);
+    padding-bottom: 8px;
+
+    > header { flex-wrap: nowrap; min-height: 44px; padding-block: 4px; }
+    > header button { flex: none; margin-inline-start: auto; }
+    h1 { font-size: 1rem; white-space: nowrap; }
+
+    .play {
+      display: grid;
+      grid-template: minmax(0, 640px) minmax(min(55%, 11rem), 1fr) / minmax(0, 1fr);
+      gap: 6px 16px;
+      height: auto;
+    }
+
+    canvas.street { height: 100%; }
+
+    .controls {
+      flex-direction: column;
+      justify-content: start;
+      align-items: stretch;
+      gap: 8px;
+      min-height: 0;
+      padding-top: 0;
+      text-align: center;
+    }
+
+    .prompt { flex: 0 1 6.5rem; min-height: 0; overflow-y: auto; }
+    .prompt h2 { font-size: 1.1rem; }
+    .prompt p { font-size: 0.88rem; }
+
+    .buttons { display: grid; grid-template-columns: repeat(6, minmax(0, 1fr)); gap: 6px; }
+    .buttons button { min-width: 0; min-height: 44px; height: auto; padding: 4px 6px; }
+    .buttons button { line-height: 1.15; white-space: normal; }
+    .buttons .primary { grid-column: 1 / -1; }
+    .buttons .tend { grid-column: span 3; }
+    .buttons .back { grid-area: 2 / span 2; }
+    .buttons .back ~ .primary { grid-column: 3 / -1; }
+
+    /* It would cover the buttons, so it waits for the results. */
+    .unsaved { display: none; }
+
+    @media (width < 17em) {
+      h1 { position: absolute; clip-path: inset(50%); }
+    }
+
+    @media (width < 40em) or (height < 25em) {
+      .tend svg, .keys { display: none; }
+    }
+
+    /* The controls go beside the picture. */
+    @media (height < 25em) and (width >= 560px) and (orientation: landscape) {
+      .play { grid-template: minmax(0, 1fr) / minmax(0, 1fr) clamp(250px, 50%, 16rem); }
+      .prompt { flex: 1; }
+    }
+  }
+}

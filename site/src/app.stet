@@ -62,7 +62,7 @@ view Page() {
     }
   }
 
-  <main on.keydown={press(event)}>
+  <main class.walking={game.outing is not none} on.keydown={press(event)}>
     <header>
       <h1>"Carry the Ember Home"</h1>
       if game.outing?.place is some(:lender | :stop(_)) {
