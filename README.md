@@ -47,6 +47,9 @@ With the browser's font size up to 32, in a window of at least 320 by 568 either
 - A reload drops the walk that you're on, and any that the tab couldn't save, without asking.
 - The way back to a stop takes the usual time, and "Shade" and "Fan" lose their icons in the smallest windows.
 - If people make two changes within a few milliseconds of each other, in two tabs, one may be lost.
+- In full storage, removing the only walker can be refused if she has no saved walks. "Erase everyone" still works.
+- If the saved text stops being valid JSON while the first walker has a late walk, "Me" gets that walk, and sees no notice of the damage.
+- At the usual font size, the notice of a failed save covers part of a phone's buttons until it's dismissed.
 - If two tabs each hold an unsaved walk of one walker, those two may go in either order.
 - Saved text that's no longer valid JSON costs everyone's walks. If it's too large to set aside, nothing can be saved until it's erased.
 - A late walk that's damaged before it moves into the household is left out with no notice. If the walk before it is damaged, it goes last.
@@ -77,7 +80,7 @@ The proofs cover the game's rules, and hardly any of the page around them. **Unl
 | Names keep their rules | No two walkers share a name, ignoring the case of A to Z. A name is allowed just when, once trimmed, it has 1 to 20 code points and is nobody else's. A newcomer also needs there to be fewer than 30 walkers. A refusal for one of these reasons changes nothing. | The reasons that are given, and that a name is shown as it was typed. |
 | The best walk ranks first | Just those who have finished a walk are listed, once each, by their lowest total miss and then in the order that they were added. A rank is one more than the number of walkers who have done better. A walk is her best yet just when she has earlier ones, and its total is below them all. | That a walk's total is its misses without their signs. What the tables show, when "Compare eyes" is offered, and what stays in sight as it scrolls. |
 | A damaged walk costs no sound one | Once a damaged notebook has been split into walks, every sound one is kept, unchanged and in order, and the rest are counted as damaged. Mending a walker's name keeps her notebook, and a sound name stays unless an earlier walker has it. | Splitting the saved text into walkers and walks. That needs valid JSON, so text that's cut short, or has one character that breaks it, costs everyone's walks. That undamaged text is read whole, and that an older notebook becomes Me's. Which spare name is given. That every figure, and the next background, is as for the sound walks alone. The notice, who sees it, and when it goes. |
-| Erasing and removing leave nothing behind | The page does neither until you've said yes to a question. Erasing asks the browser to delete the saved household, every late walk, and every copy that was set aside. A removal that isn't refused asks it to delete those copies, and spares no late walk that was read as hers. | That "Remove" takes out the walker whom it named, and saves the household without her. That no stored text then holds her name or walks, whether it was sound, damaged or unreadable. That erasing works even if the browser refuses every write, and removing if storage is full. That declining removes nothing, and that other tabs follow, even after a failed save. |
+| Erasing and removing leave nothing behind | The page does neither until you've said yes to a question. Erasing asks the browser to delete the saved household, every late walk, and every copy that was set aside. A removal that isn't refused asks it to delete those copies, and spares no late walk that was read as hers. | That "Remove" takes out the walker whom it named, and saves the household without her. That no stored text then holds her name or walks, whether it was sound, damaged or unreadable. That erasing works even if the browser refuses every write, and removing if storage is full (but see Limits). That declining removes nothing, and that other tabs follow, even after a failed save. |
 | A phone shows enough | Nothing. | That the strip's embers are at least 20 pixels wide, in windows from 320 up. That a shop's window suits its sign was only looked at. |
 | The ember is in sight while you judge it | Nothing. | That the picture and the buttons fit the window together, in sizes drawn from 320 by 256 up, and with font sizes drawn from 17 to 32. That the street and the strip come back after the browser's graphics restart. |
 
