@@ -80,4 +80,24 @@ def any_window_and_size(profile):
             assert pictures.setdefault(setting, picture) == picture, f"at {setting}, the picture moved"
 
 
-run_cases(small_windows, any_window_and_size)
+def the_notice_of_a_failed_save_waits_until_the_walk_is_over(profile):
+    def has_notice():
+        return "Your changes couldn't be saved on this device." in tab.evaluate("document.body.innerText")
+
+    tab = profile.open_tab()
+    enlarge(tab, 24, 1280, 800)
+    profile.fill_storage()
+    tab.walk_to_stop(11)
+    for button, words, is_shown in [
+        ("That’s the glow", "You’re home.", False),
+        ("Line them up", "Your eyes, after 1 walk", True),
+        ("Walk again", "Study this glow.", False),
+        ("Start over", "Give the coal back?", False),
+        ("Give it back", "Borrow a coal", True),
+    ]:
+        press(tab, button)
+        see(tab, words)
+        assert has_notice() == is_shown, f"after {button}, the notice is {'hidden' if is_shown else 'shown'}"
+
+
+run_cases(small_windows, any_window_and_size, the_notice_of_a_failed_save_waits_until_the_walk_is_over)

@@ -62,3 +62,6 @@ pub fn household_of(walkers: [(Str, List<Walk>)]) -> Household {
 pub fn walk_missing_by(total: Int) -> Walk {
   walk_of(50, [45, 50 + total - 10, 50, 50, 50, 50, 50, 50, 50, 50, 55])
 }
+
+// It has walk P's pushes, but she remembers the glow as 4 levels brighter than it was.
+pub const walk_p_misremembered = walk_of(50, [54, 46, 66, 51, 58, 54, 52, 56, 46, 66, 54])

@@ -2,7 +2,7 @@ import test_tabs { BrowserTab, TestColor, css, wait }
 import ../player { go, heading, level_of, level_shown, open_game, set_level }
 import ../rules/background { Background }
 import ../rules/coal { Coal }
-import ../rules/samples { walk_missing_by, walk_of, walk_pushed_by }
+import ../rules/samples { walk_missing_by, walk_of, walk_p_misremembered, walk_pushed_by }
 
 with test_tabs
 
@@ -106,6 +106,15 @@ test "the figures and the table agree with the walk" {
   expect rows.size == 11
   expect rows[5] == "6 Plain wall 42 −8 −8 0"
   expect rows[6] == "7 Shadowed tile 32 −18 −7 −11"
+}
+
+test "a glow that she remembers as brighter counts as forgetting, and adds to her misses" {
+  tab = open_game(walks: [walk_p_misremembered])
+  tab.click("Your last walk")
+  expect tab.texts(css(".stats > div"))[..2] == [
+    "Average miss 6.3 Levels from the glow you borrowed",
+    "Forgetting, by the door +4 You remembered it as brighter",
+  ]
 }
 
 test "a perfect walk has a flat chart, and blames nothing" {

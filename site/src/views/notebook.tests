@@ -1,7 +1,7 @@
 import json
 import test_tabs { BrowserTab, css, wait }
 import ../player { go, heading, open_game, walk_home }
-import ../rules/samples { walk_of, walk_pushed_by }
+import ../rules/samples { walk_of, walk_p_misremembered, walk_pushed_by }
 
 with test_tabs
 
@@ -33,6 +33,32 @@ test "the notebook has each background's push, and the next walk goes where it s
   go(tab, "I’ll remember it")
   go(tab, "That’s the glow")
   expect heading(tab) == "Stop 2 of 11: Lit doorway"
+}
+
+test "every kind that ties for least certain is named as the next walk's" {
+  tab = open_game(walks: [walk_p_misremembered])
+  tab.click("Your last walk")
+  expect tab.texts(css(".notebook > :last-child")) == [
+    "Your next walk’s first scenery will be the dark awning stripe, the pale awning stripe, the shadowed tile or the lamplit tile, whose effect on you is least certain.",
+  ]
+}
+
+test "the heading Push sorts the rows by their pushes, and then the other way" {
+  tab = open_game(walks: [walk_p_misremembered])
+  tab.resize(1280, 800)
+  tab.click("Your last walk")
+  rising: List<Text> = [
+    "Dark alley 2 −8.0",
+    "Dark awning stripe 1 −3.0",
+    "Shadowed tile 1 −2.0",
+    "Lamplit tile 1 +2.0",
+    "Pale awning stripe 1 +4.0",
+    "Lit doorway 2 +12.0",
+  ]
+  for order in [rising, rising.reversed()] {
+    tab.click(css(".notebook th button", text: "Push"))
+    expect rows(tab).map(row => Text(row.cut_text(" ±").0)) == order
+  }
 }
 
 test "the notebook adds up several walks" {

@@ -1,4 +1,4 @@
-import test_tabs { BrowserTab, wait }
+import test_tabs { BrowserTab, css, wait }
 import ../player { go, heading, level_shown, open_at_first_stop, open_game, pixel_of, street_color }
 import ../rules/coal { Coal }
 
@@ -71,6 +71,30 @@ test "neither the fade, the smoke nor the passing street tints the ember" {
   expect_untinted(tab)
 }
 
+// Whether the plain wall fills most of the picture's left half, and then most of its right. A few
+// spots may be hidden by the rain.
+fn halves_with_wall(tab: BrowserTab) -> List<Bool> {
+  [-1.0, 1.0].map(side => {
+    tones = List.filled_by(20, at => street_color(tab, side * F64(100 + 20 * at), -150.0).g)
+    tones.count(tone => tone == 76) > 15
+  })
+}
+
+test "the street slides to the left as she walks on, and to the right as she goes back" {
+  tab = open_at_first_stop()
+  expect halves_with_wall(tab) == [true, true]
+  tab.click("That’s the glow")
+  wait(900ms)
+  expect halves_with_wall(tab) == [true, false]
+  wait(1100ms)
+  expect halves_with_wall(tab) == [false, false]
+  tab.click("Back")
+  wait(900ms)
+  expect halves_with_wall(tab) == [true, false]
+  wait(1100ms)
+  expect halves_with_wall(tab) == [true, true]
+}
+
 test "with reduced motion the street doesn't slide, and she still gets to the next stop" {
   tab = open_at_first_stop()
   tab.set_reduced_motion(true)
@@ -84,4 +108,24 @@ test "with reduced motion the street doesn't slide, and she still gets to the ne
   expect heading(tab).starts_with("Stop 2 of 11")
   expect halfway[1] == halfway[2] and min(17, arrived[1]) <= halfway[1] <= max(17, arrived[1])
   expect_untinted(tab)
+}
+
+fn description_heard(tab: BrowserTab) -> Text { tab.name_of(css("canvas.street")) }
+
+test "a screen reader is told what the picture shows, and the heading says where she's going" {
+  set_time_limit(120s)
+  tab = open_game()
+  tab.set_frame_rate(1)
+  expect description_heard(tab) == "A girl carries a glowing coal down a rainy street"
+  tab.click("Borrow a coal")
+  expect heading(tab) == "Off to the neighbor’s…"
+  wait(2s)
+  expect description_heard(tab) == "The borrowed coal, against a plain wall"
+  go(tab, "I’ll remember it")
+  expect description_heard(tab) == "The ember, against its background: Plain wall"
+  for _ in 0..10 { go(tab, "That’s the glow") }
+  tab.click("That’s the glow")
+  expect heading(tab) == "Nearly home…"
+  wait(2s)
+  expect description_heard(tab) == "Her own front door"
 }

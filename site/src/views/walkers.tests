@@ -3,7 +3,7 @@ import ../player {
   add_walker, choose, go, heading, open_game, open_household, open_walkers, rename, walk_home,
   walkers_listed, who,
 }
-import ../rules/samples { walk_p, walk_q }
+import ../rules/samples { walk_p, walk_p_misremembered, walk_q }
 import ../rules/walk { Walk }
 
 with test_tabs
@@ -95,6 +95,16 @@ test "case 4: she keeps her walks when she's renamed, and can't take another's n
   expect refusals(tab) == ["Another walker already has that name."]
   tab.reload()
   expect walkers_listed(tab) == ["Me 0 walks", "ANA 2 walks"] and who(tab) == "Me"
+}
+
+test "canceling a refused renaming clears the reason, and changes nothing" {
+  tab = open_household([("Ana", [walk_p_misremembered])])
+  saved = tab.stored(:local, "notebook")
+  rename(tab, "Ana", "   ")
+  expect refusals(tab) == ["A name can’t be blank."]
+  tab.click("Cancel")
+  expect refusals(tab) == [] and tab.texts(css(".choice")) == ["Ana 1 walk"]
+  expect tab.is_focused("Rename Ana") and tab.stored(:local, "notebook") == saved
 }
 
 test "case 5: a walk is its borrower's, whatever another tab renames, chooses or saves" {
