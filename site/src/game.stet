@@ -1,5 +1,4 @@
 // The game's state, and all that the player can do to it.
-import browser
 import storage
 import ./rules/background { seed_count }
 import ./rules/glow { Tending }
@@ -17,6 +16,10 @@ pub live has_unsaved = saving.has_unsaved or @chosen_last.has_failed
 
 // Only `turn_to` changes this, and that ends any walk. So a walk is always its borrower's.
 var chosen: WalkerId = @chosen_last.value
+
+// The "Me" whom an erasing leaves may have the chosen walker's id, but is someone else.
+var erasing_count_when_chosen = 0
+live is_chosen_erased = saving.erasing_count != @erasing_count_when_chosen
 
 pub live walker = saving.household.walker_or_earliest(@chosen)
 pub live walks = @walker.notebook.walks
@@ -63,7 +66,8 @@ pub fn move_on() {
   current.move_on(@walks, roll())
   if current.place is :door {
     // A tab that was frozen hasn't heard of an erasing.
-    if saving.follow_other_tabs() { return turn_to_earliest() }
+    saving.follow_other_tabs()
+    if @is_chosen_erased { return }
     saving.record(@chosen, current.walk)
   }
 
@@ -91,6 +95,7 @@ fn turn_to(id: WalkerId) {
   if @outing is not none { @is_walk_uncounted = true }
   give_up()
   (@chosen, @lined_up) = (id, none)
+  @erasing_count_when_chosen = saving.erasing_count
 }
 
 pub fn choose(id: WalkerId) {
@@ -99,29 +104,16 @@ pub fn choose(id: WalkerId) {
   @chosen_last.set(id)
 }
 
-fn turn_to_earliest() { turn_to(saving.household.walkers[0].id) }
+// However she has gone, and in whichever tab, this one moves on to the earliest walker left.
+task replace_lost_walker {
+  run while @is_chosen_erased or not saving.household.has(@chosen)
 
-task follow_removal {
-  run while not saving.household.has(@chosen)
-
-  turn_to_earliest()
-}
-
-live other_tabs =
-  storage.watch(saving.key, on.outside_change: if saving.follow_other_tabs() { turn_to_earliest() })
-
-task follow_erasing {
-  run while saving.has_unsaved
-
-  _ = await BroadcastChannel(saving.erasings).next_message()
-  saving.forget_unsaved()
-  turn_to_earliest()
+  turn_to(saving.household.walkers[0].id)
 }
 
 pub fn erase_everyone() {
   saving.erase_everyone()
   @is_walk_uncounted = false
-  turn_to_earliest()
 }
 
 action walk() {

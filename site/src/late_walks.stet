@@ -3,13 +3,13 @@
 import json { Json }
 import ./rules/household { Arrival }
 
-const prefix = "notebook.late."
+pub const prefix = "notebook.late."
 
 // `turn` gives the order in which they were saved.
 data Saved { turn: Int, late: Arrival }
 Saved is Json { is_saved = true }
 
-pub type LateWalk { pub readonly key: Text, turn: Int, pub readonly arrival: Arrival }
+pub type LateWalk { key: Text, turn: Int, pub readonly arrival: Arrival }
   claim @key.starts_with(prefix)
 
 // They're in the order that they were saved, without any that can't be read.
@@ -36,4 +36,18 @@ pub fn LateWalk.delete(self) {
   claim before Storage.set(_, key, _) { key.starts_with("notebook.late.") }
 
   _ = Storage.set(:local, @key, none)
+}
+
+// Those that can't be read go too, since there's no telling whose they are.
+pub fn delete_all_except(kept: [LateWalk]) {
+  claim last Storage.keys(:local) returned keys and every key in keys {
+    if key.starts_with("notebook.late.") and kept.all(late_walk => late_walk.key != key) {
+      Storage.set(:local, key, none) called
+    }
+  }
+
+  for key in Storage.keys(:local) {
+    if kept.any(late_walk => late_walk.key == key) { continue }
+    if key.starts_with(prefix) { _ = Storage.set(:local, key, none) }
+  }
 }
