@@ -1,5 +1,7 @@
 import test_tabs { TestColor, css, wait }
-import ./player { go, heading, level_shown, open_at_first_stop, open_game, street_color }
+import ./player {
+  go, heading, is_at, level_shown, open_at_first_stop, open_game, set_out, start_over, street_color,
+}
 import ./rules/samples { walk_of }
 
 with test_tabs
@@ -85,7 +87,7 @@ test "a press that's still held when she walks on doesn't reach the next stop" {
   wait(2s)
   arrived = level_shown(tab)
   wait(1s)
-  expect heading(tab).starts_with("Stop 2 of 11") and level_shown(tab) == arrived
+  expect is_at(tab, 2) and level_shown(tab) == arrived
 }
 
 test "keys that are pressed on the way don't undo the weather" {
@@ -118,12 +120,12 @@ test "Enter accepts one stop, however it's pressed" {
   tab.press("enter")
   tab.press("enter")
   wait(2s)
-  expect heading(tab).starts_with("Stop 2 of 11")
+  expect is_at(tab, 2)
   tab.key_down("enter")
   wait(2s)
   tab.key_repeat("enter")
   wait(2s)
-  expect heading(tab).starts_with("Stop 3 of 11")
+  expect is_at(tab, 3)
 }
 
 test "starting over asks first" {
@@ -133,8 +135,7 @@ test "starting over asks first" {
   tab.press("up")
   tab.click("Keep walking")
   expect heading(tab) == "Stop 1 of 11: Plain wall" and level_shown(tab) == start
-  tab.click("Start over")
-  tab.click("Give it back")
+  start_over(tab)
   expect tab.is_visible("Borrow a coal")
 }
 
@@ -146,8 +147,7 @@ test "on a phone, everything fits and a tap is one level" {
   table = tab.bounding_box(css(".notebook table"))
   expect table.x + table.width <= 360.0
 
-  go(tab, "Walk again")
-  go(tab, "I’ll remember it")
+  set_out(tab, start: "Walk again")
   button = tab.bounding_box("That’s the glow")
   expect tab.bounding_box(css("canvas.street")).y >= 0.0 and button.y + button.height <= 740.0
   tab.resize(1280, 800)
@@ -168,17 +168,17 @@ test "Enter still accepts the glow after a click on the picture, or a question t
   tab.click(css("canvas.street"))
   tab.press("enter")
   wait(2s)
-  expect heading(tab).starts_with("Stop 2 of 11")
+  expect is_at(tab, 2)
   tab.click("Start over")
   tab.click("Keep walking")
   tab.press("enter")
   wait(2s)
-  expect heading(tab).starts_with("Stop 3 of 11")
+  expect is_at(tab, 3)
 }
 
 test "Enter on the Fan button fans, and doesn't accept the glow" {
   tab = open_at_first_stop()
   start = level_shown(tab)
   tab.press_in("Fan", "enter")
-  expect heading(tab).starts_with("Stop 1 of 11") and level_shown(tab) == start + 1
+  expect is_at(tab, 1) and level_shown(tab) == start + 1
 }

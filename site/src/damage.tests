@@ -3,8 +3,8 @@ import json
 import random
 import test_tabs { BrowserTab, css }
 import ./player {
-  add_walker, choose, go, keys_with, open_game, open_walkers, open_with_saved, ranking, remove,
-  walk_home, walkers_listed, who,
+  add_walker, choose, keys_with, open_game, open_walkers, open_with_saved, ranking, reach_stop,
+  remove, start_over, walk_home, walkers_listed, who,
 }
 import ./rules/samples { household_of, notebook_text, walk_of }
 import ./rules/walk { Walk }
@@ -85,9 +85,8 @@ test "the notice outlasts a walk that's given up, and a newcomer sees none" {
   expect notices(open_game()) == []
   (saved, notice) = each((two_of_four_damaged(), two_lost), (cut_off(), all_lost))
   tab = open_with_saved(saved)
-  for button in ["Borrow a coal", "I’ll remember it", "That’s the glow"] { go(tab, button) }
-  tab.click("Start over")
-  tab.click("Give it back")
+  reach_stop(tab, 2)
+  start_over(tab)
   expect notices(tab) == [notice] and tab.stored(:local, "notebook") == saved
 }
 

@@ -1,7 +1,7 @@
 // What's left to chance: first the dice themselves, and then that the page rolls them each time.
 import json
 import test_tabs
-import ./player { go, heading, level_shown, open_game }
+import ./player { accept, go, heading, level_shown, open_game, set_out, start_over }
 import ./rules/household { Household }
 import ./rules/samples { walk_of }
 
@@ -46,10 +46,9 @@ test "new players borrow different glows, and meet different scenery first" with
     go(tab, "Borrow a coal")
     glows.add(level_shown(tab))
     go(tab, "I’ll remember it")
-    go(tab, "That’s the glow")
+    accept(tab)
     first_scenery.add(heading(tab))
-    tab.click("Start over")
-    tab.click("Give it back")
+    start_over(tab)
   }
 
   expect glows.size >= 5 and first_scenery.size >= 3
@@ -63,8 +62,7 @@ test "a player who walks again isn't lent the glow that she has learned" with te
     tab.click("Your last walk")
     go(tab, "Walk again")
     glows.add(level_shown(tab))
-    tab.click("Start over")
-    tab.click("Give it back")
+    start_over(tab)
   }
 
   expect glows.size >= 4
@@ -75,9 +73,8 @@ test "each stop of each walk has its own seed and its own gust" with test_tabs {
   tab = open_game()
   tab.set_frame_rate(1)
   for start in ["Borrow a coal", "Walk again"] {
-    go(tab, start)
-    go(tab, "I’ll remember it")
-    for _ in 0..11 { go(tab, "That’s the glow") }
+    set_out(tab, start: start)
+    accept(tab, times: 11)
     go(tab, "Line them up")
   }
 

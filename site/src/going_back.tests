@@ -2,35 +2,19 @@
 // glow that's borrowed. rules/outing.tests has cases 1 and 3 with the ticket's own numbers.
 import test_tabs { BrowserTab, TestColor, css, wait }
 import ./player {
-  go, heading, level_shown, open_at_first_stop, open_game, open_walkers, set_level, street_color,
+  accept, buttons_home, go, heading, is_at, leave_at, level_shown, open_at_first_stop, open_game,
+  open_walkers, reach_stop, set_level, set_out, set_out_knowing_glow, start_over, street_color,
   walkers_listed,
 }
 import ./rules/glow { Level }
 
 with test_tabs
 
-// Returns the tab at stop 1, and the glow that she has borrowed. The rain is held still.
-fn set_out() -> (BrowserTab, Level) {
+// The rain is held still, so that two sights of one stop are alike.
+fn open_still() -> BrowserTab {
   tab = open_game()
   tab.set_reduced_motion(true)
-  go(tab, "Borrow a coal")
-  borrowed = level_shown(tab)
-  go(tab, "I’ll remember it")
-  (tab, borrowed)
-}
-
-fn accept(tab: BrowserTab, times: Int = 1) {
-  tab.set_frame_rate(1)
-  for _ in 0..times { go(tab, "That’s the glow") }
-  tab.set_frame_rate(10)
-  wait(1s)
-}
-
-fn leave_at(tab: BrowserTab, level: Level, times: Int = 1) {
-  for _ in 0..times {
-    set_level(tab, level)
-    accept(tab)
-  }
+  tab
 }
 
 fn press_backspace(tab: BrowserTab) {
@@ -38,12 +22,11 @@ fn press_backspace(tab: BrowserTab) {
   wait(2s)
 }
 
-fn is_at(tab: BrowserTab, stop: Int) -> Bool { heading(tab).starts_with("Stop {stop} of 11") }
-
 // The rooftops and the windows differ from one seed to the next.
 data Sight { heading: Text, level: Level, colors: List<TestColor> }
 
 fn sight(tab: BrowserTab) -> Sight {
+  wait(1s)  // Her breath or the smoke has to clear.
   colors = List.filled_by(40, at => {
     street_color(tab, F64(at % 20) * 55.0 - 520.0, if at < 20 { -240.0 } else { 120.0 })
   })
@@ -65,10 +48,10 @@ fn stop_rows(tab: BrowserTab) -> List<Text> {
 
 test "case 1: a slip is mended, and only the new level is shown and saved" {
   set_time_limit(180s)
-  (tab, borrowed) = set_out()
+  tab = open_still()
+  borrowed = set_out_knowing_glow(tab)
   leave_at(tab, borrowed)
   set_level(tab, borrowed + 20)
-  wait(1s)
   second = sight(tab)
   accept(tab)
   third = sight(tab)
@@ -92,8 +75,8 @@ test "case 1: a slip is mended, and only the new level is shown and saved" {
 
 test "case 2: each stop is gone back to once, never twice running, and fanning is forgotten" {
   set_time_limit(120s)
-  (tab, _) = set_out()
-  accept(tab, times: 2)
+  tab = open_still()
+  reach_stop(tab, 3)
   third = sight(tab)
   accept(tab)
   fourth = sight(tab)
@@ -112,7 +95,8 @@ test "case 2: each stop is gone back to once, never twice running, and fanning i
 
 test "case 3: a plain stop is mended, and the forgetting follows it" {
   set_time_limit(180s)
-  (tab, borrowed) = set_out()
+  tab = open_still()
+  borrowed = set_out_knowing_glow(tab)
   leave_at(tab, borrowed, times: 5)
   leave_at(tab, borrowed + 20)
   go(tab, "Back")
@@ -129,9 +113,8 @@ test "case 4: there's a way back only at stops 2 to 11, and never on the way" {
   set_time_limit(120s)
   tab = open_game()
   tab.set_frame_rate(1)
-  buttons = ["Borrow a coal", "I’ll remember it"] + List.filled(11, "That’s the glow")
   expect_no_way_back(tab)
-  for stop, button in buttons {
+  for stop, button in buttons_home {
     tab.click(button)
     expect_no_way_back(tab)
     wait(2s)
@@ -170,13 +153,14 @@ test "case 4: Backspace still deletes a letter of a name" {
 
 test "case 5: a walk that's given up after going back leaves nothing behind" {
   set_time_limit(120s)
-  tab = open_at_first_stop()
-  accept(tab, times: 10)
+  tab = open_game()
+  tab.set_frame_rate(1)
+  reach_stop(tab, 11)
   go(tab, "Back")
   expect is_at(tab, 10)
-  for button in ["Start over", "Give it back"] { tab.click(button) }
+  start_over(tab)
   expect walkers_listed(tab) == ["Me 0 walks"]
-  for button in ["Borrow a coal", "I’ll remember it"] { go(tab, button) }
+  set_out(tab)
   expect_no_way_back(tab)
   accept(tab)
   expect is_at(tab, 2) and tab.is_visible("Back")

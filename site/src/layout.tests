@@ -2,7 +2,9 @@
 import json
 import random { Rng }
 import test_tabs { BrowserTab, css, wait }
-import ./player { go, open_at_first_stop, open_game, open_household, open_with_saved }
+import ./player {
+  buttons_home, go, open_at_first_stop, open_game, open_household, open_with_saved, set_out,
+}
 import ./rules/samples { notebook_text, walk_of, walk_p }
 
 with test_tabs
@@ -16,8 +18,7 @@ fn is_in_sight(tab: BrowserTab, selector: Str, width: Int, height: Int) -> Bool 
 test "on a phone that's held sideways, the ember is still in sight when she reaches a stop" {
   tab = open_game()
   tab.resize(568, 320)
-  go(tab, "Borrow a coal")
-  go(tab, "I’ll remember it")
+  set_out(tab)
   expect is_in_sight(tab, "canvas.street", 568, 320)
   expect is_in_sight(tab, ".buttons button", 568, 320)
 }
@@ -32,9 +33,7 @@ test "in any window, the picture, the heading and the buttons are in sight all t
   var rng = random.new(1)
   tab = open_game(walks: [walk_of(50, [50; 11])])
   tab.set_frame_rate(1)
-  for button in ["Borrow a coal", "I’ll remember it"]
-      + List.filled(11, "That’s the glow")
-      + ["Line them up"] {
+  for button in buttons_home + ["Line them up"] {
     for (width, height) in List.filled_by(20, _ => any_window(edit rng)) + [(320, 256)] {
       tab.resize(width, height)
       expect is_in_sight(tab, "header button, canvas.street, h2, .buttons button", width, height)
@@ -89,7 +88,7 @@ test "in any window, the picture stays just where it was when she studied the gl
   windows = List.filled_by(40, _ => any_window(edit rng))
   tab = open_game()
   tab.set_frame_rate(1)
-  pictures = ["Borrow a coal", "I’ll remember it", "That’s the glow"].map(button => {
+  pictures = buttons_home[..3].map(button => {
     go(tab, button)
     windows.map(((width, height)) => {
       tab.resize(width, height)

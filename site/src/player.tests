@@ -28,24 +28,74 @@ pub fn open_with_saved(saved: Str?) -> BrowserTab {
 
 pub fn heading(tab: BrowserTab) -> Text { tab.texts(css("h2"))[0] }
 
+pub fn is_at(tab: BrowserTab, stop: Int) -> Bool { heading(tab).starts_with("Stop {stop} of 11") }
+
+pub fn background_name(tab: BrowserTab) -> Text {
+  heading(tab).cut_text(": ").1 else panic("a stop's heading has its name")
+}
+
 // Presses a button that starts her walking, and waits until she has arrived.
 pub fn go(tab: BrowserTab, button: Str) {
   tab.click(button)
   wait(2s)
 }
 
+// Frames can be slow to paint, so this skips most of those on the way.
+pub fn hurry(tab: BrowserTab, button: Str) {
+  tab.set_frame_rate(1)
+  go(tab, button)
+  tab.set_frame_rate(10)
+}
+
+// Every button of one walk, from the first screen to the door.
+pub const buttons_home: List<Text> =
+  ["Borrow a coal", "I’ll remember it"] + List.filled(11, Text("That’s the glow"))
+
+// Takes her to stop 1.
+pub fn set_out(tab: BrowserTab, start: Str = "Borrow a coal") {
+  go(tab, start)
+  go(tab, "I’ll remember it")
+}
+
+// The same, but she reads the level of the coal that she borrows.
+pub fn set_out_knowing_glow(tab: BrowserTab) -> Level {
+  go(tab, "Borrow a coal")
+  glow = level_shown(tab)
+  go(tab, "I’ll remember it")
+  glow
+}
+
 pub fn open_at_first_stop() -> BrowserTab {
   tab = open_game()
-  go(tab, "Borrow a coal")
-  go(tab, "I’ll remember it")
+  set_out(tab)
   tab
+}
+
+pub fn accept(tab: BrowserTab, times: Int = 1) {
+  for _ in 0..times { go(tab, "That’s the glow") }
+}
+
+pub fn leave_at(tab: BrowserTab, level: Level, times: Int = 1) {
+  for _ in 0..times {
+    set_level(tab, level)
+    hurry(tab, "That’s the glow")
+  }
+}
+
+pub fn reach_stop(tab: BrowserTab, number: Int) {
+  set_out(tab)
+  accept(tab, times: number - 1)
+  expect is_at(tab, number)
 }
 
 pub fn walk_home(tab: BrowserTab, start: Str = "Borrow a coal") {
   tab.set_frame_rate(2)
-  go(tab, start)
-  go(tab, "I’ll remember it")
-  for _ in 0..11 { go(tab, "That’s the glow") }
+  set_out(tab, start: start)
+  accept(tab, times: 11)
+}
+
+pub fn start_over(tab: BrowserTab) {
+  for button in ["Start over", "Give it back"] { tab.click(button) }
 }
 
 // The street's color, this many pixels from the middle of the ember.

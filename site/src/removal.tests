@@ -2,8 +2,8 @@
 import json
 import test_tabs { BrowserTab, css }
 import ./player {
-  add_walker, choose, go, heading, keys_with, open_game, open_household, open_walkers, remove,
-  walk_home, walkers_listed, who,
+  accept, add_walker, choose, keys_with, open_game, open_household, open_walkers, reach_stop,
+  remove, walk_home, walkers_listed, who,
 }
 import ./rules/samples { walk_p, walk_q }
 
@@ -20,12 +20,6 @@ fn open_three() -> BrowserTab {
 // Ana's is the only walk Q.
 fn is_ana_kept(tab: BrowserTab) -> Bool {
   keys_with(tab, "Ana") != [] or keys_with(tab, json.encode(walk_q)) != []
-}
-
-fn reach_stop(tab: BrowserTab, number: Int) {
-  for button in ["Borrow a coal", "I’ll remember it"] { go(tab, button) }
-  for _ in 1..number { go(tab, "That’s the glow") }
-  expect heading(tab).starts_with("Stop {number} of 11")
 }
 
 test "case 6: a removed walker's walk isn't counted, even for a new one with her name" {
@@ -55,7 +49,7 @@ test "a tab that was frozen through her removal finds out at the door" {
   choose(tab, "Ana")
   reach_stop(tab, 11)
   tab.store(:local, "notebook", without_her, is_heard: false)
-  go(tab, "That’s the glow")
+  accept(tab)
   expect tab.texts(css(".damage")) == [uncounted] and not is_ana_kept(tab)
   expect walkers_listed(tab) == ["Me 1 walk", "Ben 2 walks"]
 }
@@ -65,7 +59,7 @@ test "so does one that was frozen through an erasing that left nothing saved" {
   tab = open_three()
   reach_stop(tab, 11)
   tab.store(:local, "notebook", none, is_heard: false)
-  go(tab, "That’s the glow")
+  accept(tab)
   expect tab.texts(css(".damage")) == [uncounted] and keys_with(tab, "level") == []
   expect walkers_listed(tab) == ["Me 0 walks"]
 }

@@ -2,7 +2,7 @@
 import json
 import test_tabs { BrowserTab, css, wait }
 import ./player {
-  choose, go, keys_with, level_shown, open_game, open_household, remove, rename, set_level,
+  choose, keys_with, leave_at, open_game, open_household, remove, rename, set_out_knowing_glow,
   walk_home, walkers_listed,
 }
 import ./rules/samples { household_of, walk_p, walk_q }
@@ -77,23 +77,13 @@ test "a choice that can't be saved has the notice too, until it's dismissed" {
   expect not tab.is_visible(unsaved_notice)
 }
 
-fn walk_above_the_glow(tab: BrowserTab, miss: Int) {
-  go(tab, "Borrow a coal")
-  glow = level_shown(tab)
-  go(tab, "I’ll remember it")
-  for _ in 0..11 {
-    set_level(tab, glow + miss)
-    go(tab, "That’s the glow")
-  }
-}
-
 test "a walk that's saved late goes before one that she finished after it" {
   set_time_limit(600s)
   (first, second) = (open_household([("Ana", [])]), open_game())
   first.set_storage_full(true)
-  walk_above_the_glow(first, 10)
+  leave_at(first, set_out_knowing_glow(first) + 10, times: 11)
   first.set_storage_full(false)
-  walk_above_the_glow(second, 2)
+  leave_at(second, set_out_knowing_glow(second) + 2, times: 11)
   wait(5s)
   expect walkers_listed(open_game()) == ["Ana 2 walks"]
   first.reload()

@@ -1,5 +1,7 @@
 import test_tabs { BrowserTab, wait }
-import ../player { go, heading, level_shown, open_at_first_stop, open_game }
+import ../player {
+  accept, background_name, go, heading, hurry, level_shown, open_at_first_stop, open_game,
+}
 import ../rules/coal { Coal }
 import ../rules/glow { Level }
 import ./camera { Device, Photo, Screenshots, photograph, use_device, wall_gray }
@@ -15,13 +17,6 @@ fn coal_in(photo: Photo) -> Coal {
 fn level_seen(tab: BrowserTab, device: Device) -> Level {
   photo = photograph(tab, device, "street")
   photo.ember_level(coal_in(photo), F64(photo.width) / 2.0)
-}
-
-// A sharp screen's frames are slow to paint, so this skips most of those on the way.
-fn hurry(tab: BrowserTab, button: Str) {
-  tab.set_frame_rate(1)
-  go(tab, button)
-  tab.set_frame_rate(10)
 }
 
 test "every pixel of the ember reaches the screen untinted, on every background" {
@@ -40,7 +35,7 @@ test "every pixel of the ember reaches the screen untinted, on every background"
   var seen = Set<Text>()
   for _ in 0..8 {
     hurry(tab, if seen.is_empty() { "I’ll remember it" } else { "That’s the glow" })
-    seen.add(heading(tab).cut_text(": ").1 else panic("a stop's heading has its name"))
+    seen.add(background_name(tab))
     expect 8 <= (level_seen(tab, device) - borrowed).abs() <= 24
   }
 
@@ -85,7 +80,7 @@ test "the ember is untinted at her own door" {
   tab = open_at_first_stop()
   for _ in 0..10 { hurry(tab, "That’s the glow") }
   last = level_shown(tab)
-  go(tab, "That’s the glow")
+  accept(tab)
   use_device(tab, :sharp_laptop)
   expect heading(tab) == "You’re home." and level_seen(tab, :sharp_laptop) == last
 }

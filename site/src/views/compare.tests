@@ -1,6 +1,6 @@
 import json
 import test_tabs { BrowserTab, css }
-import ../player { choose, go, heading, open_household, ranking }
+import ../player { background_name, choose, open_household, ranking, reach_stop, start_over }
 import ../rules/background { kinds }
 import ../rules/samples { household_of, walk_missing_by, walk_p, walk_pushed_by, walk_q }
 
@@ -11,9 +11,9 @@ fn cells(tab: BrowserTab, row: Int) -> List<Text> {
 }
 
 fn first_scenery(tab: BrowserTab) -> Text {
-  for button in ["Borrow a coal", "I’ll remember it", "That’s the glow"] { go(tab, button) }
-  name = heading(tab).cut_text(": ").1 else panic("a stop's heading has its name")
-  for button in ["Start over", "Give it back"] { tab.click(button) }
+  reach_stop(tab, 2)
+  name = background_name(tab)
+  start_over(tab)
   name
 }
 

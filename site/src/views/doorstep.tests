@@ -1,5 +1,8 @@
 import test_tabs { BrowserTab, TestColor, css, wait }
-import ../player { go, heading, level_of, level_shown, open_game, set_level }
+import ../player {
+  accept, background_name, go, heading, level_of, level_shown, open_game, set_level,
+  set_out_knowing_glow,
+}
 import ../rules/background { Background }
 import ../rules/coal { Coal }
 import ../rules/samples { walk_missing_by, walk_of, walk_p_misremembered, walk_pushed_by }
@@ -19,18 +22,16 @@ fn strip_levels(tab: BrowserTab) -> List<Int> {
 test "the embers line up at the door just as she left them, on one gray strip" {
   set_time_limit(180s)
   tab = open_game()
-  go(tab, "Borrow a coal")
-  var levels: List<Int> = [level_shown(tab)]
-  go(tab, "I’ll remember it")
+  var levels: List<Int> = [set_out_knowing_glow(tab)]
   var plain_stops = List<Int>(), gusts = List<Int>()
   for number in 1..=11 {
-    if heading(tab).ends_with("Plain wall") { plain_stops.push(number) }
+    if background_name(tab) == "Plain wall" { plain_stops.push(number) }
     disturbed = level_shown(tab)
     gusts.push(disturbed - levels[0])
     level = disturbed + number % 3 - 1
     set_level(tab, level)
     levels.push(level)
-    go(tab, "That’s the glow")
+    accept(tab)
   }
 
   expect plain_stops == [1, 6, 11] and heading(tab) == "You’re home."

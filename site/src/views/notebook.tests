@@ -1,6 +1,8 @@
 import json
 import test_tabs { BrowserTab, css, wait }
-import ../player { go, heading, open_game, walk_home }
+import ../player {
+  accept, buttons_home, go, heading, open_game, reach_stop, set_out, start_over, walk_home,
+}
 import ../rules/samples { walk_of, walk_p_misremembered, walk_pushed_by }
 
 with test_tabs
@@ -29,9 +31,8 @@ test "the notebook has each background's push, and the next walk goes where it s
   expect tab.attribute(css(".notebook tr:nth-child(4) .margin"), "x1") == "21.8%"
   expect tab.has_text(css(".next"), "will be the lit doorway, whose")
 
-  go(tab, "Walk again")
-  go(tab, "I’ll remember it")
-  go(tab, "That’s the glow")
+  set_out(tab, start: "Walk again")
+  accept(tab)
   expect heading(tab) == "Stop 2 of 11: Lit doorway"
 }
 
@@ -104,9 +105,7 @@ test "two tabs that walk at the same time both have their walks kept" {
   set_time_limit(180s)
   tabs = [open_game(), open_game()]
   for tab in tabs { tab.set_frame_rate(1) }
-  steps =
-    ["Borrow a coal", "I’ll remember it"] + List.filled(11, "That’s the glow") + ["Line them up"]
-  for step in steps {
+  for step in buttons_home + ["Line them up"] {
     for tab in tabs { tab.click(step) }
     wait(2s)
   }
@@ -125,9 +124,7 @@ test "a walk doesn't overwrite one that was saved while this tab was frozen" {
 
 test "a walk that's left unfinished isn't saved" {
   tab = open_game()
-  go(tab, "Borrow a coal")
-  go(tab, "I’ll remember it")
-  go(tab, "That’s the glow")
+  reach_stop(tab, 2)
   tab.reload()
   expect tab.is_visible("Borrow a coal") and not tab.is_visible("Your last walk")
 }
@@ -192,7 +189,7 @@ test "erased walks aren't brought back by another tab, whose last save had faile
 test "a walk that's under way when another tab erases everyone isn't the fresh Me's" {
   set_time_limit(120s)
   (eraser, other) = (open_game(walks: [first]), open_game())
-  for button in ["Borrow a coal", "I’ll remember it"] { go(other, button) }
+  set_out(other)
   eraser.set_storage_full(each(false, true))
   for button in ["Your last walk", "Erase everyone", "Erase"] { eraser.click(button) }
   other.press("enter")
@@ -200,6 +197,6 @@ test "a walk that's under way when another tab erases everyone isn't the fresh M
   expect other.is_visible("Borrow a coal") and not other.is_visible("Your last walk")
   expect eraser.count(css(".damage")) == 0
   go(other, "Borrow a coal")
-  for button in ["Start over", "Give it back"] { other.click(button) }
+  start_over(other)
   expect other.count(css(".damage")) == 0
 }

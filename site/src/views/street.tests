@@ -1,5 +1,8 @@
 import test_tabs { BrowserTab, css, wait }
-import ../player { go, heading, level_shown, open_at_first_stop, open_game, pixel_of, street_color }
+import ../player {
+  accept, background_name, go, heading, is_at, level_shown, open_at_first_stop, open_game, pixel_of,
+  street_color,
+}
 import ../rules/coal { Coal }
 
 with test_tabs
@@ -24,7 +27,7 @@ test "each stop shows the background that it names, and none of them tints the e
   tab = open_at_first_stop()
   var seen = Set<Text>()
   for _ in 0..8 {
-    name = heading(tab).cut_text(": ").1 else panic("a stop's heading has its name")
+    name = background_name(tab)
     seen.add(name)
     expect_untinted(tab)
     [below, left, right] = tones_around(tab) else panic("there are three")
@@ -40,7 +43,7 @@ test "each stop shows the background that it names, and none of them tints the e
       else => panic("{name} isn't a background")
     }
 
-    go(tab, "That’s the glow")
+    accept(tab)
   }
 
   expect seen.size == 7
@@ -105,7 +108,7 @@ test "with reduced motion the street doesn't slide, and she still gets to the ne
   halfway = tones_around(tab)
   wait(2s)
   arrived = tones_around(tab)
-  expect heading(tab).starts_with("Stop 2 of 11")
+  expect is_at(tab, 2)
   expect halfway[1] == halfway[2] and min(17, arrived[1]) <= halfway[1] <= max(17, arrived[1])
   expect_untinted(tab)
 }
@@ -123,7 +126,7 @@ test "a screen reader is told what the picture shows, and the heading says where
   expect description_heard(tab) == "The borrowed coal, against a plain wall"
   go(tab, "I’ll remember it")
   expect description_heard(tab) == "The ember, against its background: Plain wall"
-  for _ in 0..10 { go(tab, "That’s the glow") }
+  accept(tab, times: 10)
   tab.click("That’s the glow")
   expect heading(tab) == "Nearly home…"
   wait(2s)

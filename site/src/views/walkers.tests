@@ -1,6 +1,6 @@
 import test_tabs { BrowserTab, css }
 import ../player {
-  add_walker, choose, go, heading, open_game, open_household, open_walkers, rename, walk_home,
+  accept, add_walker, background_name, choose, go, open_game, open_household, rename, walk_home,
   walkers_listed, who,
 }
 import ../rules/samples { walk_p, walk_p_misremembered, walk_q }
@@ -17,9 +17,9 @@ fn backgrounds_met(tab: BrowserTab) -> List<Text> {
   var met = List<Text>()
   go(tab, "I’ll remember it")
   for _ in 0..11 {
-    met.push(heading(tab).cut_text(": ").1 else panic("a stop's heading has its name"))
+    met.push(background_name(tab))
     expect tab.count(css(".walker-bar")) == 0
-    go(tab, "That’s the glow")
+    accept(tab)
   }
 
   expect tab.count(css(".walker-bar")) == 0
