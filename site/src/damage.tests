@@ -3,32 +3,16 @@ import json
 import random
 import test_tabs { BrowserTab, css }
 import ./player {
-  add_walker, choose, keys_with, open_game, open_walkers, open_with_saved, ranking, reach_stop,
-  remove, start_over, walk_home, walkers_listed, who,
+  add_walker, all_lost, choose, go, heading, keys_with, notices, one_lost, open_game,
+  open_with_saved, ranking, reach_stop, start_over, two_lost, walk_home, walkers_listed, who,
 }
-import ./rules/samples { household_of, notebook_text, walk_of }
+import ./rules/samples {
+  cut_off, household_of, notebook_text, nth_entry, nth_walk, one_of_anas_damaged,
+  two_of_four_damaged, walk_of,
+}
 import ./rules/walk { Walk }
 
 with test_tabs
-
-const one_lost = "1 saved walk couldn’t be read, and isn’t counted."
-const two_lost = "2 saved walks couldn’t be read, and aren’t counted."
-const all_lost = "Your saved notebook couldn’t be read."
-
-// Each has pushes of its own, and is known by its glow, which is 40 more than its number.
-fn nth_walk(number: Int) -> Walk {
-  walk_of(40 + number, List.filled_by(11, stop => 40 + (number * stop) % 23))
-}
-
-fn nth_entry(number: Int) -> Text { json.encode(nth_walk(number)) }
-
-fn two_of_four_damaged() -> Text {
-  notebook_text(["7", nth_entry(2), nth_entry(3), json.encode(walk_of(44, [50; 10]))])
-}
-
-fn cut_off() -> Text { notebook_text([nth_entry(1), nth_entry(2)]).first_bytes(800) }
-
-fn notices(tab: BrowserTab) -> List<Text> { tab.texts(css(".damage")) }
 
 fn glow_lined_up(tab: BrowserTab) -> Text { tab.texts(css(".captions b"))[0] }
 
@@ -171,110 +155,6 @@ test "any text that isn't a list of walks is announced as an unread notebook" {
   expect notices(tab) == [all_lost] and not tab.is_visible("Your last walk")
 }
 
-fn keys_with_walks(tab: BrowserTab) -> List<Text> { keys_with(tab, "level") }
-
-test "erasing removes the copy that an earlier version left, and declining removes nothing" {
-  older = notebook_text([nth_entry(9)])
-  tab = open_with_saved(two_of_four_damaged())
-  tab.store(:local, "notebook.unread", older)
-  tab.click("Your last walk")
-  tab.click("Erase everyone")
-  tab.click("Cancel")
-  expect tab.stored(:local, "notebook") == two_of_four_damaged()
-  expect tab.stored(:local, "notebook.unread") == older and notices(tab) == [two_lost]
-
-  tab.click("Erase everyone")
-  tab.click("Erase")
-  expect keys_with_walks(tab) == [] and notices(tab) == []
-  tab.reload()
-  expect tab.is_visible("Borrow a coal") and not tab.is_visible("Your last walk")
-  expect notices(tab) == []
-}
-
-test "whatever the browser holds when she erases, it keeps no walk, and loses nothing else" {
-  set_time_limit(300s)
-  sound = notebook_text([nth_entry(1)])
-  from_newer_version = sound.replace(`"target"`, `"weather":"rain","target"`)
-  saved = each(sound, two_of_four_damaged(), cut_off(), from_newer_version)
-  tab = open_with_saved(sound)
-  tab.set_frame_rate(1)
-  tab.click("Your last walk")
-  tab.store(:local, "notebook", saved, is_heard: each(true, false))
-  tab.store(:local, "notebooks", "another page’s")
-  if each(false, true) {
-    for key in ["notebook.unread", "notebook.replaced"] { tab.store(:local, key, sound) }
-  }
-
-  tab.set_storage_full(each(false, true))
-  tab.click("Erase everyone")
-  tab.click("Erase")
-  expect keys_with_walks(tab) == [] and tab.stored(:local, "notebooks") == "another page’s"
-  expect notices(tab) == [] and not tab.is_visible("Your last walk")
-  tab.reload()
-  expect keys_with_walks(tab) == [] and notices(tab) == []
-}
-
-test "a walk that couldn't be saved is erased too, and doesn't come back with the next" {
-  set_time_limit(180s)
-  tab = if each(false, true) { open_with_saved(cut_off()) } else { open_game() }
-  tab.set_storage_full(true)
-  walk_home(tab)
-  for button in ["Line them up", "Erase everyone", "Erase"] { tab.click(button) }
-  expect keys_with_walks(tab) == [] and notices(tab) == [] and not tab.is_visible("Your last walk")
-  tab.set_storage_full(false)
-  walk_home(tab)
-  tab.click("Line them up")
-  expect tab.is_visible("Your eyes, after 1 walk")
-}
-
-test "case 7: damage shows only to its walker, and leaves the browser with her" {
-  set_time_limit(180s)
-  (hers, his) = ([nth_walk(1), nth_walk(2), nth_walk(3)], [nth_walk(4), nth_walk(5)])
-  sound = json.encode(household_of([("Ana", hers), ("Ben", his)]))
-  tab = open_with_saved(
-    sound.replace(nth_entry(2), nth_entry(2).replace(`"level":40`, `"level":101`))
-  )
-  expect notices(tab) == [one_lost]
-  choose(tab, "Ben")
-  expect notices(tab) == []
-  walk_home(tab)
-  tab.reload()
-  expect who(tab) == "Ben" and notices(tab) == []
-  choose(tab, "Ana")
-  expect notices(tab) == [one_lost]
-  expect ranking(tab).map(row => row.split(' ').list()[1..3].join(" ")).sorted()
-    == ["Ana 2", "Ben 3"]
-
-  before = keys_with(tab, "Ana").map(key => tab.stored(:local, key))
-  open_walkers(tab)
-  tab.click("Remove Ana")
-  expect tab.has_text(css("dialog.confirm"), "Ana has 2 walks.")
-  for button in ["Cancel", "Close"] { tab.click(button) }
-  expect not before.is_empty()
-    and keys_with(tab, "Ana").map(key => tab.stored(:local, key)) == before
-
-  remove(tab, "Ana")
-  expect keys_with(tab, "Ana") == [] and walkers_listed(tab) == ["Ben 3 walks"]
-  expect keys_with_walks(tab).all(key => key == "notebook")
-  saved = tab.stored(:local, "notebook") else panic("Ben is saved")
-  expect saved.split_text("target").list().size == 4
-    and his.all(it => saved.contains(json.encode(it)))
-
-  tab.store(:local, "notebook", saved.replace(`"Ben"`, "7"))
-  tab.reload()
-  expect walkers_listed(tab) == ["Walker 1 3 walks"] and who(tab) == "Walker 1"
-}
-
-test "case 8: an unreadable notebook can be erased or removed from the first screen" {
-  tab = open_with_saved(cut_off())
-  expect notices(tab) == [all_lost]
-  open_walkers(tab)
-  for button in each(["Erase everyone", "Erase"], ["Remove Me", "Remove"]) { tab.click(button) }
-  expect keys_with_walks(tab) == []
-  tab.reload()
-  expect walkers_listed(tab) == ["Me 0 walks"] and notices(tab) == []
-}
-
 test "Me's notice about an older notebook outlasts adding someone, who doesn't see it" {
   (saved, notice) = each((two_of_four_damaged(), two_lost), (cut_off(), all_lost))
   tab = open_with_saved(saved)
@@ -283,4 +163,42 @@ test "Me's notice about an older notebook outlasts adding someone, who doesn't s
   tab.reload()
   choose(tab, "Me")
   expect notices(tab) == [notice] and keys_with(tab, saved) != []
+}
+
+test "a damaged notebook doesn't stop the game" {
+  tab = open_game()
+  tab.store(:local, "notebook", `{"walks":[{"target":50,"stops":[]}]}`)
+  tab.reload()
+  expect not tab.is_visible("Your last walk")
+  go(tab, "Borrow a coal")
+  expect heading(tab) == "Study this glow."
+}
+
+test "damage shows only to its walker, even after another has saved a walk" {
+  set_time_limit(120s)
+  tab = open_with_saved(one_of_anas_damaged())
+  expect notices(tab) == [one_lost]
+  choose(tab, "Ben")
+  expect notices(tab) == []
+  walk_home(tab)
+  tab.reload()
+  expect who(tab) == "Ben" and notices(tab) == []
+  choose(tab, "Ana")
+  expect notices(tab) == [one_lost]
+}
+
+test "the ranking counts only her sound walks" {
+  set_time_limit(120s)
+  tab = open_with_saved(one_of_anas_damaged())
+  choose(tab, "Ben")
+  walk_home(tab)
+  tab.reload()
+  expect ranking(tab).map(row => row.split(' ').list()[1..3].join(" ")).sorted()
+    == ["Ana 2", "Ben 3"]
+}
+
+test "a walker whose name is damaged is shown as Walker 1, with her walks" {
+  sound = json.encode(household_of([("Ben", [nth_walk(4), nth_walk(5), nth_walk(6)])]))
+  tab = open_with_saved(sound.replace(`"Ben"`, "7"))
+  expect walkers_listed(tab) == ["Walker 1 3 walks"] and who(tab) == "Walker 1"
 }

@@ -1,5 +1,5 @@
 // Going back a stop. The page draws its own glow and weather, so levels here are counted from the
-// glow that's borrowed. rules/outing.tests has cases 1 and 3 with the ticket's own numbers.
+// glow that's borrowed. rules/outing.tests mends the same slips with fixed numbers.
 import test_tabs { BrowserTab, TestColor, css, wait }
 import ./player {
   accept, buttons_home, go, heading, is_at, leave_at, level_shown, open_at_first_stop, open_game,
@@ -46,7 +46,7 @@ fn stop_rows(tab: BrowserTab) -> List<Text> {
   tab.texts(css(".stops tbody tr"))
 }
 
-test "case 1: a slip is mended, and only the new level is shown and saved" {
+test "a slip is mended, and only the new level is shown and saved" {
   set_time_limit(180s)
   tab = open_still()
   borrowed = set_out_knowing_glow(tab)
@@ -73,7 +73,7 @@ test "case 1: a slip is mended, and only the new level is shown and saved" {
     == ([0, 0, -8] + List.filled(9, 0)).map(miss => "{borrowed + miss}")
 }
 
-test "case 2: each stop is gone back to once, never twice running, and fanning is forgotten" {
+test "each stop is gone back to once, never twice running, and fanning is forgotten" {
   set_time_limit(120s)
   tab = open_still()
   reach_stop(tab, 3)
@@ -93,7 +93,7 @@ test "case 2: each stop is gone back to once, never twice running, and fanning i
   expect sight(tab) == fourth and tab.is_focused("That’s the glow")
 }
 
-test "case 3: a plain stop is mended, and the forgetting follows it" {
+test "a plain stop is mended, and the forgetting follows it" {
   set_time_limit(180s)
   tab = open_still()
   borrowed = set_out_knowing_glow(tab)
@@ -109,7 +109,7 @@ test "case 3: a plain stop is mended, and the forgetting follows it" {
     == ["0", "+1", "+2", "+3", "+4", "+5", "+4", "+3", "+2", "+1", "0"]
 }
 
-test "case 4: there's a way back only at stops 2 to 11, and never on the way" {
+test "there's a way back only at stops 2 to 11, and never on the way" {
   set_time_limit(120s)
   tab = open_game()
   tab.set_frame_rate(1)
@@ -130,7 +130,7 @@ test "case 4: there's a way back only at stops 2 to 11, and never on the way" {
   expect_no_way_back(tab)
 }
 
-test "case 4: Backspace does nothing while she's asked whether to give the coal back" {
+test "Backspace does nothing while she's asked whether to give the coal back" {
   tab = open_at_first_stop()
   accept(tab)
   tab.click("Start over")
@@ -143,7 +143,7 @@ test "case 4: Backspace does nothing while she's asked whether to give the coal 
   expect is_at(tab, 1)
 }
 
-test "case 4: Backspace still deletes a letter of a name" {
+test "Backspace still deletes a letter of a name" {
   tab = open_game()
   open_walkers(tab)
   tab.type("Add a walker", "Anna")
@@ -151,7 +151,7 @@ test "case 4: Backspace still deletes a letter of a name" {
   expect tab.value("Add a walker") == "Ann"
 }
 
-test "case 5: a walk that's given up after going back leaves nothing behind" {
+test "a walk that's given up after going back leaves nothing behind" {
   set_time_limit(120s)
   tab = open_game()
   tab.set_frame_rate(1)

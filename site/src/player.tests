@@ -170,12 +170,16 @@ pub fn remove(tab: BrowserTab, name: Str) {
   for button in ["Remove {name}", "Remove", "Close"] { tab.click(button) }
 }
 
+pub fn refusals(tab: BrowserTab) -> List<Text> { tab.texts(css(".refusal")) }
+
 // Each key, in any area, whose text has these words in it.
 pub fn keys_with(tab: BrowserTab, words: Str) -> List<Text> {
   TabStorageArea.all.flat_map(area => tab.stored_keys(area).filter(key => {
     (tab.stored(area, key) else panic("it was listed")).contains(words)
   }))
 }
+
+pub fn keys_with_walks(tab: BrowserTab) -> List<Text> { keys_with(tab, "level") }
 
 // Each one's rank, name, count of walks and best walk, as in "1 Ana 2 4.6".
 pub fn ranking(tab: BrowserTab) -> List<Text> {
@@ -184,3 +188,11 @@ pub fn ranking(tab: BrowserTab) -> List<Text> {
   tab.click("Close")
   listed
 }
+
+pub const one_lost = "1 saved walk couldn’t be read, and isn’t counted."
+pub const two_lost = "2 saved walks couldn’t be read, and aren’t counted."
+pub const all_lost = "Your saved notebook couldn’t be read."
+pub const uncounted = "This walker was removed, so the walk isn’t counted."
+
+// Those that say which walks aren't counted.
+pub fn notices(tab: BrowserTab) -> List<Text> { tab.texts(css(".damage")) }

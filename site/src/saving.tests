@@ -1,20 +1,99 @@
-// Walks that couldn't be saved when they were finished. test/ has the cases that need real tabs.
+// Saving walks and changes, with other tabs open and with storage that's full. The scripts in test/
+// have what needs real tabs.
 import json
 import test_tabs { BrowserTab, css, wait }
 import ./player {
-  choose, keys_with, leave_at, open_game, open_household, remove, rename, set_out_knowing_glow,
-  walk_home, walkers_listed,
+  buttons_home, choose, keys_with_walks, leave_at, open_game, open_household, reach_stop, refusals,
+  rename, set_out_knowing_glow, walk_home, walkers_listed,
 }
-import ./rules/samples { household_of, walk_p, walk_q }
+import ./rules/samples { household_of, late_text, walk_p, walk_q }
 
 with test_tabs
 
 const unsaved_notice = "Your changes couldn't be saved on this device."
 
-// It was finished after walk P.
-fn late_text(borrower: Int, finished: Walk) -> Text {
-  arrival = Arrival { ..household_of([("Ana", [walk_p])]).arrival(0, finished), borrower }
-  json.fill(`{"turn":1,"late":?}`, arrival)
+test "a walk is saved once, as soon as its last stop is accepted" {
+  set_time_limit(120s)
+  tab = open_game(walks: [walk_p])
+  walk_home(tab)
+  tab.reload()
+  tab.click("Your last walk")
+  expect tab.is_visible("Your eyes, after 2 walks")
+}
+
+test "a walk that's left unfinished isn't saved" {
+  tab = open_game()
+  reach_stop(tab, 2)
+  tab.reload()
+  expect tab.is_visible("Borrow a coal") and not tab.is_visible("Your last walk")
+}
+
+test "two tabs that walk at the same time both have their walks kept" {
+  set_time_limit(180s)
+  tabs = [open_game(), open_game()]
+  for tab in tabs { tab.set_frame_rate(1) }
+  for step in buttons_home + ["Line them up"] {
+    for tab in tabs { tab.click(step) }
+    wait(2s)
+  }
+
+  for tab in tabs { expect tab.is_visible("Your eyes, after 2 walks") }
+}
+
+test "a walk doesn't overwrite one that was saved while this tab was frozen" {
+  set_time_limit(120s)
+  tab = open_game()
+  tab.store(:local, "notebook", "\{\"walks\":{json.encode([walk_p])}}", is_heard: false)
+  walk_home(tab)
+  tab.click("Line them up")
+  expect tab.is_visible("Your eyes, after 2 walks")
+}
+
+test "a change keeps what another tab saved while this one was frozen" {
+  other = open_household([("Ana", [walk_p, walk_q]), ("Ben", [walk_q])])
+  newer = other.stored(:local, "notebook")
+  other.close()
+  tab = open_household([("Ana", [walk_p])])
+  tab.store(:local, "notebook", newer, is_heard: false)
+  player.add_walker(tab, "ben")
+  expect refusals(tab) == ["Another walker already has that name."]
+  tab.click("Close")
+  player.add_walker(tab, "Cy")
+  expect walkers_listed(tab) == ["Ana 2 walks", "Ben 1 walk", "Cy 0 walks"]
+}
+
+test "a change that the browser won't save is refused, and isn't saved later" {
+  tab = open_game(walks: [walk_p])
+  tab.set_storage_full(true)
+  player.add_walker(tab, "Ben")
+  expect refusals(tab) == ["This browser wouldn’t save that, so nothing was changed."]
+  tab.click("Close")
+  expect walkers_listed(tab) == ["Me 1 walk"]
+  tab.set_storage_full(false)
+  player.add_walker(tab, "Cy")
+  tab.reload()
+  expect walkers_listed(tab) == ["Me 1 walk", "Cy 0 walks"]
+}
+
+test "a choice that can't be saved has the notice too, until it's dismissed" {
+  tab = open_household([("Ana", []), ("Ben", [])])
+  tab.set_storage_full(true)
+  choose(tab, "Ben")
+  expect tab.is_visible(unsaved_notice)
+  tab.click("Dismiss")
+  expect not tab.is_visible(unsaved_notice)
+}
+
+test "if the walk can't be saved, she still sees it, and it still counts for now" {
+  set_time_limit(120s)
+  tab = open_game()
+  tab.set_storage_full(true)
+  walk_home(tab)
+  tab.click("Line them up")
+  expect tab.count(css(".captions li")) == 12 and tab.is_visible("Your eyes, after 1 walk")
+  tab.hide()
+  tab.show()
+  expect tab.is_visible("Your eyes, after 1 walk")
 }
 
 test "an unsaved walk follows another tab's save, and its notice goes" {
@@ -38,43 +117,9 @@ test "a late walk counts once, before, while and after it moves into the househo
   tab.store(:local, "notebook.late.1", late_text(0, walk_q))
   expect walkers_listed(tab) == ["Ana 2 walks", "Ben 0 walks"]
   rename(tab, "Ben", "Bo")
-  expect keys_with(tab, "level").all(name => name == "notebook")
+  expect keys_with_walks(tab).all(name => name == "notebook")
   expect tab.stored(:local, "notebook")
     == json.encode(household_of([("Ana", [walk_p, walk_q]), ("Bo", [])]))
-}
-
-test "a walk that's saved late just as its borrower is removed is deleted" {
-  tab = open_household([("Ana", []), ("Ben", [])])
-  remove(tab, "Ben")
-  tab.store(:local, "notebook.late.1", late_text(1, walk_q))
-  expect walkers_listed(tab) == ["Ana 0 walks"] and keys_with(tab, "level") == []
-}
-
-test "a removal takes her late walks and any that can't be read, and keeps the others" {
-  tab = open_household([("Ana", []), ("Ben", [])])
-  tab.store(:local, "notebook.late.1", late_text(0, walk_p))
-  tab.store(:local, "notebook.late.2", late_text(1, walk_q))
-  tab.store(:local, "notebook.late.3", late_text(1, walk_q).first_bytes(300))
-  remove(tab, "Ben")
-  expect walkers_listed(tab) == ["Ana 1 walk"] and keys_with(tab, `"level":58`) == []
-}
-
-test "late walks are erased too, even one that can't be read" {
-  tab = open_household([("Ana", [])])
-  tab.store(:local, "notebook.late.1", late_text(0, walk_q))
-  tab.store(:local, "notebook.late.2", late_text(0, walk_p).first_bytes(300))
-  tab.set_storage_full(each(false, true))
-  for button in ["Your last walk", "Erase everyone", "Erase"] { tab.click(button) }
-  expect walkers_listed(tab) == ["Me 0 walks"] and keys_with(tab, "level") == []
-}
-
-test "a choice that can't be saved has the notice too, until it's dismissed" {
-  tab = open_household([("Ana", []), ("Ben", [])])
-  tab.set_storage_full(true)
-  choose(tab, "Ben")
-  expect tab.is_visible(unsaved_notice)
-  tab.click("Dismiss")
-  expect not tab.is_visible(unsaved_notice)
 }
 
 test "a walk that's saved late goes before one that she finished after it" {

@@ -132,7 +132,7 @@ fn leave_at(edit outing: Outing, levels: [Level], luck: Luck = calm) {
   }
 }
 
-test "going back, case 1: the new level replaces a slip, and the next stop starts as before" {
+test "after going back, the new level replaces a slip, and the next stop starts as before" {
   var outing = at_first_stop()
   leave_at(edit outing, [50], luck: Luck { gust: 20, seed: 2, tie_break: 0 })
   second = outing.place
@@ -148,7 +148,7 @@ test "going back, case 1: the new level replaces a slip, and the next stop start
   expect summarize(outing.walk).typical_miss.to_fixed(1) == "0.7"
 }
 
-test "going back, case 3: mending a plain stop redraws the forgetting on both sides" {
+test "mending a plain stop redraws the forgetting on both sides" {
   var outing = at_first_stop()
   leave_at(edit outing, [50, 50, 50, 50, 50, 70])
   outing.go_back()
@@ -171,7 +171,7 @@ test "a slip that has been mended no longer steers the next background" {
 
 type Step = tend(Tending) | accept(Luck) | back
 
-// The model has a row for each stop that she has reached, and follows the ticket's words.
+// The model has a row for each stop that she has reached, and follows README.md's words.
 test "any mix of tending, accepting and going back keeps the rules" (steps: List<Step>) {
   var outing = at_first_stop()
   for _ in 0..each(0, 8) { outing.move_on([], calm) }

@@ -1,7 +1,8 @@
-// Walks for tests to use.
+// Walks, and saved text, for tests to use.
+import json
 import ./background { Background, kinds }
 import ./glow { Level }
-import ./household { Household }
+import ./household { Arrival, Household }
 import ./walk { Stop, Target, Walk, is_plain_stop }
 
 // A walk on which the ember was left at these levels. Its scenery goes round `route` in order.
@@ -65,3 +66,29 @@ pub fn walk_missing_by(total: Int) -> Walk {
 
 // It has walk P's pushes, but she remembers the glow as 4 levels brighter than it was.
 pub const walk_p_misremembered = walk_of(50, [54, 46, 66, 51, 58, 54, 52, 56, 46, 66, 54])
+
+// Each has pushes of its own, and is known by its glow, which is 40 more than its number.
+pub fn nth_walk(number: Int) -> Walk {
+  walk_of(40 + number, List.filled_by(11, stop => 40 + (number * stop) % 23))
+}
+
+pub fn nth_entry(number: Int) -> Text { json.encode(nth_walk(number)) }
+
+pub fn two_of_four_damaged() -> Text {
+  notebook_text(["7", nth_entry(2), nth_entry(3), json.encode(walk_of(44, [50; 10]))])
+}
+
+pub fn cut_off() -> Text { notebook_text([nth_entry(1), nth_entry(2)]).first_bytes(800) }
+
+// Ana has walks 1 to 3, of which the second is damaged. Ben has walks 4 and 5.
+pub fn one_of_anas_damaged() -> Text {
+  (hers, his) = ([nth_walk(1), nth_walk(2), nth_walk(3)], [nth_walk(4), nth_walk(5)])
+  sound = json.encode(household_of([("Ana", hers), ("Ben", his)]))
+  sound.replace(nth_entry(2), nth_entry(2).replace(`"level":40`, `"level":101`))
+}
+
+// A late walk as it's saved. It was finished after walk P.
+pub fn late_text(borrower: Int, finished: Walk) -> Text {
+  arrival = Arrival { ..household_of([("Ana", [walk_p])]).arrival(0, finished), borrower }
+  json.fill(`{"turn":1,"late":?}`, arrival)
+}

@@ -17,7 +17,7 @@ fn first_scenery(tab: BrowserTab) -> Text {
   name
 }
 
-test "case 2: each walker who has finished a walk is listed, with her own figures" {
+test "each walker who has finished a walk is listed, with her own figures" {
   set_time_limit(120s)
   tab = open_household([("Me", [walk_p, walk_p]), ("Ben", [walk_q]), ("Dee", [])])
   tab.set_frame_rate(1)
@@ -42,7 +42,7 @@ test "case 2: each walker who has finished a walk is listed, with her own figure
   expect first_scenery(tab) == "Dark alley"
 }
 
-test "case 3: ranks and best walks are judged without rounding, and ties share a rank" {
+test "ranks and best walks are judged without rounding, and ties share a rank" {
   (hers, is_best, expected) = each<(List<Int>, Bool, List<Text>)>(
     ([28], false, ["1 Ben 1 2.5", "1 Cy 1 2.5", "3 Ana 1 2.5"]),
     ([28, 28], false, ["1 Ben 1 2.5", "1 Cy 1 2.5", "3 Ana 2 2.5"]),
@@ -74,7 +74,7 @@ fn is_shown_below(tab: BrowserTab, target: Str, top: F64) -> Bool {
     and boxes.all(box => top <= box.y and box.y + box.height <= dialog.y + dialog.height)
 }
 
-test "going back, case 6: at the last of 30 rows, Close and the backgrounds' names are in sight" {
+test "at the last of 30 rows, Close and the backgrounds' names are in sight" {
   set_time_limit(120s)
   names = List.filled_by(30, at => "Pupil {at}")
   tab = open_household(names.map(name => (name[..], List.filled(2, walk_p))))

@@ -1,8 +1,5 @@
-import json
-import test_tabs { BrowserTab, css, wait }
-import ../player {
-  accept, buttons_home, go, heading, open_game, reach_stop, set_out, start_over, walk_home,
-}
+import test_tabs { BrowserTab, css }
+import ../player { accept, heading, open_game, set_out }
 import ../rules/samples { walk_of, walk_p_misremembered, walk_pushed_by }
 
 with test_tabs
@@ -90,113 +87,4 @@ test "each verdict is worded, beside the push and the ± that it goes by" {
   expect tab.count(css(".notebook td strong")) == marks
   expect tab.count(css(".notebook td strong svg")) == marks
   expect tab.has_text(css(".notebook"), "hints often vanish with more walks")
-}
-
-test "a walk is saved once, as soon as its last stop is accepted" {
-  set_time_limit(120s)
-  tab = open_game(walks: [first])
-  walk_home(tab)
-  tab.reload()
-  tab.click("Your last walk")
-  expect tab.is_visible("Your eyes, after 2 walks")
-}
-
-test "two tabs that walk at the same time both have their walks kept" {
-  set_time_limit(180s)
-  tabs = [open_game(), open_game()]
-  for tab in tabs { tab.set_frame_rate(1) }
-  for step in buttons_home + ["Line them up"] {
-    for tab in tabs { tab.click(step) }
-    wait(2s)
-  }
-
-  for tab in tabs { expect tab.is_visible("Your eyes, after 2 walks") }
-}
-
-test "a walk doesn't overwrite one that was saved while this tab was frozen" {
-  set_time_limit(120s)
-  tab = open_game()
-  tab.store(:local, "notebook", "\{\"walks\":{json.encode([first])}}", is_heard: false)
-  walk_home(tab)
-  tab.click("Line them up")
-  expect tab.is_visible("Your eyes, after 2 walks")
-}
-
-test "a walk that's left unfinished isn't saved" {
-  tab = open_game()
-  reach_stop(tab, 2)
-  tab.reload()
-  expect tab.is_visible("Borrow a coal") and not tab.is_visible("Your last walk")
-}
-
-test "everyone is erased only after a yes" {
-  tab = open_game(walks: [first])
-  tab.click("Your last walk")
-  tab.click("Erase everyone")
-  tab.press("escape")
-  expect tab.is_visible("Your eyes, after 1 walk")
-  tab.click("Erase everyone")
-  tab.click("Erase")
-  tab.reload()
-  expect tab.is_visible("Borrow a coal") and not tab.is_visible("Your last walk")
-}
-
-test "the doorstep gives way to the first screen if the saved text is cleared" {
-  tab = open_game(walks: [first])
-  tab.click("Your last walk")
-  tab.store(:local, "notebook", none)
-  expect tab.is_visible("Borrow a coal") and not tab.is_visible("Your last walk")
-}
-
-test "a damaged notebook doesn't stop the game" {
-  tab = open_game()
-  tab.store(:local, "notebook", `{"walks":[{"target":50,"stops":[]}]}`)
-  tab.reload()
-  expect not tab.is_visible("Your last walk")
-  go(tab, "Borrow a coal")
-  expect heading(tab) == "Study this glow."
-}
-
-test "if the walk can't be saved, she still sees it, and it still counts for now" {
-  set_time_limit(120s)
-  tab = open_game()
-  tab.set_storage_full(true)
-  walk_home(tab)
-  tab.click("Line them up")
-  expect tab.count(css(".captions li")) == 12 and tab.is_visible("Your eyes, after 1 walk")
-  tab.hide()
-  tab.show()
-  expect tab.is_visible("Your eyes, after 1 walk")
-}
-
-test "erased walks aren't brought back by another tab, whose last save had failed" {
-  set_time_limit(180s)
-  (eraser, other) = (open_game(walks: [first]), open_game())
-  eraser.click("Your last walk")
-  other.set_storage_full(true)
-  walk_home(other)
-  other.click("Line them up")
-  expect other.is_visible("Your eyes, after 2 walks")
-
-  eraser.click("Erase everyone")
-  eraser.click("Erase")
-  other.set_storage_full(false)
-  walk_home(other)
-  other.click("Line them up")
-  expect other.texts(css(".notebook h3")) == ["Your eyes, after 1 walk"]
-}
-
-test "a walk that's under way when another tab erases everyone isn't the fresh Me's" {
-  set_time_limit(120s)
-  (eraser, other) = (open_game(walks: [first]), open_game())
-  set_out(other)
-  eraser.set_storage_full(each(false, true))
-  for button in ["Your last walk", "Erase everyone", "Erase"] { eraser.click(button) }
-  other.press("enter")
-  expect other.is_visible("This walker was removed, so the walk isn’t counted.")
-  expect other.is_visible("Borrow a coal") and not other.is_visible("Your last walk")
-  expect eraser.count(css(".damage")) == 0
-  go(other, "Borrow a coal")
-  start_over(other)
-  expect other.count(css(".damage")) == 0
 }

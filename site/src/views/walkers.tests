@@ -1,7 +1,7 @@
 import test_tabs { BrowserTab, css }
 import ../player {
-  accept, add_walker, background_name, choose, go, open_game, open_household, rename, walk_home,
-  walkers_listed, who,
+  accept, add_walker, background_name, choose, go, open_game, open_household, refusals, rename,
+  walk_home, walkers_listed, who,
 }
 import ../rules/samples { walk_p, walk_p_misremembered, walk_q }
 import ../rules/walk { Walk }
@@ -9,8 +9,6 @@ import ../rules/walk { Walk }
 with test_tabs
 
 fn rows(tab: BrowserTab) -> List<Text> { tab.texts(css(".notebook tbody tr")) }
-
-fn refusals(tab: BrowserTab) -> List<Text> { tab.texts(css(".refusal")) }
 
 // Walks on from the lender's to the results, and gives each stop's background.
 fn backgrounds_met(tab: BrowserTab) -> List<Text> {
@@ -27,7 +25,7 @@ fn backgrounds_met(tab: BrowserTab) -> List<Text> {
   met
 }
 
-test "case 1: an older notebook is Me's, and Ben's walk doesn't touch it" {
+test "an older notebook is Me's, and Ben's walk doesn't touch it" {
   set_time_limit(180s)
   tab = open_game(walks: [walk_p, walk_p])
   tab.set_frame_rate(1)
@@ -53,7 +51,7 @@ test "case 1: an older notebook is Me's, and Ben's walk doesn't touch it" {
   expect tab.is_visible("Your eyes, after 2 walks") and rows(tab) == mine
 }
 
-test "case 4: a name that breaks a rule is refused with the reason, and changes nothing" {
+test "a name that breaks a rule is refused with the reason, and changes nothing" {
   set_time_limit(120s)
   tab = open_game()
   tab.set_frame_rate(1)
@@ -78,7 +76,7 @@ test "case 4: a name that breaks a rule is refused with the reason, and changes 
   expect walkers_listed(tab)[..2] == ["Me 0 walks", "Ana 0 walks"]
 }
 
-test "case 4: a 31st walker is refused" {
+test "a 31st walker is refused" {
   names = List.filled_by(29, at => "Pupil {at}")
   tab = open_household(names.map(name => (name[..], List<Walk>())))
   add_walker(tab, "Thirtieth")
@@ -86,7 +84,7 @@ test "case 4: a 31st walker is refused" {
   expect refusals(tab) == ["There can be 30 walkers at most."] and tab.count(css(".choice")) == 30
 }
 
-test "case 4: she keeps her walks when she's renamed, and can't take another's name" {
+test "she keeps her walks when she's renamed, and can't take another's name" {
   tab = open_household([("Me", []), ("Ana", [walk_p, walk_q])])
   rename(tab, "Ana", "ANA")
   expect tab.is_focused("Rename ANA")
@@ -107,7 +105,7 @@ test "canceling a refused renaming clears the reason, and changes nothing" {
   expect tab.is_focused("Rename Ana") and tab.stored(:local, "notebook") == saved
 }
 
-test "case 5: a walk is its borrower's, whatever another tab renames, chooses or saves" {
+test "a walk is its borrower's, whatever another tab renames, chooses or saves" {
   set_time_limit(240s)
   first = open_household([("Ana", [walk_p, walk_p]), ("Ben", [])])
   first.set_frame_rate(1)
@@ -135,30 +133,4 @@ test "choosing another leads to her first screen, and choosing the same one does
   expect tab.is_visible("Borrow a coal")
   tab.click("Your last walk")
   expect tab.texts(css(".captions b"))[2] == "58"
-}
-
-test "a change that the browser won't save is refused, and isn't saved later" {
-  tab = open_game(walks: [walk_p])
-  tab.set_storage_full(true)
-  add_walker(tab, "Ben")
-  expect refusals(tab) == ["This browser wouldn’t save that, so nothing was changed."]
-  tab.click("Close")
-  expect walkers_listed(tab) == ["Me 1 walk"]
-  tab.set_storage_full(false)
-  add_walker(tab, "Cy")
-  tab.reload()
-  expect walkers_listed(tab) == ["Me 1 walk", "Cy 0 walks"]
-}
-
-test "a change keeps what another tab saved while this one was frozen" {
-  other = open_household([("Ana", [walk_p, walk_q]), ("Ben", [walk_q])])
-  newer = other.stored(:local, "notebook")
-  other.close()
-  tab = open_household([("Ana", [walk_p])])
-  tab.store(:local, "notebook", newer, is_heard: false)
-  add_walker(tab, "ben")
-  expect refusals(tab) == ["Another walker already has that name."]
-  tab.click("Close")
-  add_walker(tab, "Cy")
-  expect walkers_listed(tab) == ["Ana 2 walks", "Ben 1 walk", "Cy 0 walks"]
 }
