@@ -26,7 +26,7 @@ pub view Welcome() {
       <RemovalNotice/>
       <DamageNotice/>
       <h2>"This coal never changes. Does it look that way?"</h2>
-      <p>
+      <p class="advice">
         "Your stove has gone out. Borrow a coal, learn its glow, and keep it just that bright through {stop_count} stops in the rain. Then see what the street did to your eyes."
       </p>
     </div>
@@ -43,7 +43,7 @@ pub view Controls(outing: Outing) {
   live (title, advice) = words(outing, game.is_walking)
 
   <div class="controls">
-    <div class="prompt" role="status"><h2>{@title}</h2><p>{@advice}</p></div>
+    <div class="prompt" role="status"><h2>{@title}</h2><p class="advice">{@advice}</p></div>
     // The key starts the buttons afresh at each place, so a press never carries over to the next.
     <div class="buttons" key={outing.walk.stops.size}>
       if outing.can_go_back() {

@@ -1,5 +1,7 @@
-/* It keeps to the foot of the window, and whatever it covers can be scrolled clear. */
+/* It keeps to the foot of the window, and whatever it covers can be scrolled clear. It's hidden
+   while site/layout.css has no room for what floats. */
 .unsaved {
+  display: var(--floating-display, block);
   position: sticky;
   bottom: 16px;
   width: fit-content;
