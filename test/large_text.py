@@ -2,7 +2,6 @@
 # With the browser's text enlarged, the ember and a stop's buttons are still in sight together.
 import random
 
-from support.chromium import press, see
 from support.tabs import run_cases
 
 # This lists whatever is out of the window, covered, or has a word that's split or sticks out.
@@ -34,7 +33,7 @@ FAULTS = """{
 
 def enlarge(tab, font_size, width, height):
     tab.call("Page.setFontSizes", fontSizes={"standard": font_size})
-    tab.call("Emulation.setDeviceMetricsOverride", width=width, height=height, deviceScaleFactor=1, mobile=False)
+    tab.resize(width, height)
 
 
 def expect_in_sight(tab, setting):
@@ -48,10 +47,10 @@ def small_windows(profile):
         for window in [(320, 568), (360, 640), (568, 320), (667, 375)]:
             enlarge(tab, font_size, *window)
             tab.reload()
-            press(tab, "Borrow a coal")
+            tab.press("Borrow a coal")
             for stop, button in enumerate(["I’ll remember it"] + 10 * ["That’s the glow"], start=1):
-                press(tab, button)
-                see(tab, f"Stop {stop} of 11")
+                tab.press(button)
+                tab.see(f"Stop {stop} of 11")
                 expect_in_sight(tab, (font_size, window, stop))
 
 
@@ -70,8 +69,8 @@ def any_window_and_size(profile):
     tab.finish_walk()
     pictures = {}
     for button, arrived in [("Walk again", "Study this"), ("I’ll remember it", "Stop 1"), ("That’s the glow", "Stop 2")]:
-        press(tab, button)
-        see(tab, arrived)
+        tab.press(button)
+        tab.see(arrived)
         for setting in settings:
             enlarge(tab, *setting)
             tab.evaluate("document.getElementById('move-on').scrollIntoView({block: 'nearest'})")
@@ -81,9 +80,6 @@ def any_window_and_size(profile):
 
 
 def the_notice_of_a_failed_save_waits_until_the_walk_is_over(profile):
-    def has_notice():
-        return "Your changes couldn't be saved on this device." in tab.evaluate("document.body.innerText")
-
     tab = profile.open_tab()
     enlarge(tab, 24, 1280, 800)
     profile.fill_storage()
@@ -95,9 +91,10 @@ def the_notice_of_a_failed_save_waits_until_the_walk_is_over(profile):
         ("Start over", "Give the coal back?", False),
         ("Give it back", "Borrow a coal", True),
     ]:
-        press(tab, button)
-        see(tab, words)
-        assert has_notice() == is_shown, f"after {button}, the notice is {'hidden' if is_shown else 'shown'}"
+        tab.press(button)
+        tab.see(words)
+        has_notice = tab.shows("Your changes couldn't be saved on this device.")
+        assert has_notice == is_shown, f"after {button}, the notice is {'hidden' if is_shown else 'shown'}"
 
 
 run_cases(small_windows, any_window_and_size, the_notice_of_a_failed_save_waits_until_the_walk_is_over)

@@ -1,29 +1,24 @@
 #!/usr/bin/env python3
 # A class of 30 with 290 walks each, in storage that's really full.
-from support.chromium import open_game, press, see, until
+from support.chromium import until
+from support.samples import household
+from support.tabs import run_cases
 
-ENLARGE = """{
-  const walks = Array(290).fill(JSON.parse(localStorage.notebook).walks[0])
-  const walkers = Array.from({length: 30}, (_, id) => ({id, name: `Pupil ${id}.`, notebook: {walks}}))
-  localStorage.notebook = JSON.stringify({walkers})
-  localStorage.filler = ''
-  for (let size = 1 << 22; size > 0; size >>= 1) try { localStorage.filler += 'x'.repeat(size) } catch {}
-}"""
 
-COUNTS = "JSON.parse(localStorage.notebook).walkers.map(it => it.notebook.walks.length)"
+def everyone_is_compared_and_one_is_removed(profile):
+    tab = profile.open_with_saved(household({f"Pupil {id}.": 290 for id in range(30)}), is_hurried=False)
+    profile.fill_storage()
+    tab.reload()
+    tab.press("Compare eyes")
+    until("everyone is compared", lambda: len(tab.texts(".finding")) == 180)
+    tab.press("Close")
 
-with open_game() as game:
-    see(game, "Your last walk")
-    game.call("Page.addScriptToEvaluateOnNewDocument", source=ENLARGE)
-    game.call("Page.reload")
-    press(game, "Compare eyes")
-    until("everyone is compared", lambda: game.evaluate("document.querySelectorAll('.finding').length") == 180)
-    press(game, "Close")
+    tab.press_in_list("Remove Pupil 0.")
+    tab.see("Pupil 0. has 290 walks.")
+    tab.press("Remove", within="dialog.confirm")
+    until("she has gone", lambda: len(tab.saved_walkers()) == 29)
+    assert all(len(walker["notebook"]["walks"]) == 290 for walker in tab.saved_walkers())
+    assert "Pupil 0." not in tab.stored_text()
 
-    press(game, "Walker:")
-    press(game, "Remove")
-    see(game, "Pupil 0. has 290 walks.")
-    press(game, "Remove", within="dialog.confirm")
-    until("she has gone", lambda: game.evaluate(f"{COUNTS}.length") == 29)
-    assert game.evaluate(f"{COUNTS}.every(count => count === 290)")
-    assert not game.evaluate("JSON.stringify([localStorage, sessionStorage]).includes('Pupil 0.')")
+
+run_cases(everyone_is_compared_and_one_is_removed)

@@ -1,24 +1,22 @@
 #!/usr/bin/env python3
 # A damaged notebook that nearly fills the browser's storage, so there's no room for a copy of it.
-from support.chromium import open_game, press, see
+from support.samples import saved_walk
+from support.tabs import run_cases
 
-ENLARGE = """{
-  const walks = Array(9000).fill(JSON.parse(localStorage.notebook).walks[0])
-  walks[8999] = 7
-  localStorage.notebook = JSON.stringify({walks})
-}"""
 
-with open_game() as game:
-    see(game, "Your last walk")
-    game.call("Page.addScriptToEvaluateOnNewDocument", source=ENLARGE)
-    game.call("Page.reload")
-    see(game, "1 saved walk couldn’t be read")
-    stops = 10 * ["That’s the glow"] + ["Back"] + 2 * ["That’s the glow"]
-    for button in ["Borrow a coal", "I’ll remember it", *stops, "Line them up"]:
-        press(game, button)
-    see(game, "Your eyes, after")
-    assert game.evaluate("JSON.parse(localStorage.notebook).walkers[0].notebook.walks.length") == 9000
-    press(game, "Erase everyone")
-    press(game, "Erase", within="dialog")
-    see(game, "Borrow a coal")
-    assert "level" not in game.evaluate("JSON.stringify([localStorage, sessionStorage])")
+# The notebook is from before there were walkers, and its last walk is damaged.
+def a_walk_is_added_and_everyone_is_erased(profile):
+    tab = profile.open_with_saved({"walks": 8999 * [saved_walk()] + [7]}, is_hurried=False)
+    tab.see("1 saved walk couldn’t be read")
+    tab.walk_to_stop(11)
+    for button in ["Back", "That’s the glow", "That’s the glow", "Line them up"]:
+        tab.press(button)
+    tab.see("Your eyes, after")
+    assert len(tab.saved_walkers()[0]["notebook"]["walks"]) == 9000
+    tab.press("Erase everyone")
+    tab.press("Erase", within="dialog")
+    tab.see("Borrow a coal")
+    assert "level" not in tab.stored_text()
+
+
+run_cases(a_walk_is_added_and_everyone_is_erased)

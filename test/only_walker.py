@@ -1,7 +1,8 @@
 #!/usr/bin/env python3
 # The fresh "Me" who takes the only walker's place has a longer id, so she may need more room.
-from support.chromium import press, see, until
-from support.tabs import household, run_cases
+from support.chromium import until
+from support.samples import household
+from support.tabs import run_cases
 
 
 def full_storage_refuses_her_removal_but_not_an_erasing(profile):
@@ -9,8 +10,8 @@ def full_storage_refuses_her_removal_but_not_an_erasing(profile):
     profile.fill_storage()
     before = tab.stored_text()
     tab.press_in_list("Remove Ana")
-    press(tab, "Remove", within="dialog.confirm")
-    see(tab, "This browser wouldn’t save that, so nothing was changed.")
+    tab.press("Remove", within="dialog.confirm")
+    tab.see("This browser wouldn’t save that, so nothing was changed.")
     assert tab.counts() == {"Ana": 0} and tab.stored_text() == before
 
     tab.erase_everyone()

@@ -1,12 +1,11 @@
 #!/usr/bin/env python3
 # Walks that were finished while storage was really full, with other tabs open.
-import json
-
-from support.tabs import household, run_cases, saved_walk
+from support.samples import as_saved, household, saved_walk
+from support.tabs import run_cases
 
 CLASS = {name: 5 for name in ["Ana", "Ben", "Cy"] + [f"Pupil{number}" for number in range(27)]}
 CLASS_WITHOUT_CY = {name: count for name, count in CLASS.items() if name != "Cy"}
-TRACES_OF_CY = ["Cy", json.dumps(saved_walk(100_002), separators=(",", ":"))]
+TRACES_OF_CY = ["Cy", as_saved(saved_walk(2))]
 
 
 # One of Cy's walks is damaged, and Ana's tab has one that it couldn't save. This gives Ben's tab.

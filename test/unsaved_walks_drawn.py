@@ -6,7 +6,8 @@ import json
 import random
 import re
 
-from support.tabs import household, run_cases
+from support.samples import household
+from support.tabs import run_cases
 
 STEP_COUNT = 14
 NAMES = (f"P{number:03}" for number in itertools.count())
@@ -90,7 +91,7 @@ class Session:
         self.profile.expect_in_the_end(self.counts)
         self.rename(self.rng.choice(self.tabs))
         self.profile.settle()
-        for walker in json.loads(self.tabs[0].evaluate("localStorage.notebook"))["walkers"]:
+        for walker in self.tabs[0].saved_walkers():
             order = [levels_of(walk) for walk in walker["notebook"]["walks"]]
             assert len(order) == self.counts[walker["name"]]
             for earlier, later in itertools.combinations([it for it in self.finished if it.levels in order], 2):

@@ -1,6 +1,7 @@
 #!/usr/bin/env python3
 # Whatever is stored, and whether or not there's room, an erasing takes another tab's unsaved walk.
-from support.tabs import household, run_cases
+from support.samples import household
+from support.tabs import run_cases
 
 
 def erasing_takes_every_unsaved_walk(saved, has_room):

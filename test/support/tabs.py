@@ -1,10 +1,11 @@
-# Several tabs of one Chromium. Each has its own process, and so hears of the others' saves late.
+# The game in tabs of one Chromium. Each has its own process, and so hears of the others' saves late.
 import contextlib
 import json
 import sys
 import traceback
 
-from .chromium import open_browser, press, see, until
+from .chromium import open_browser, until
+from .samples import as_saved
 
 # The way between stops takes no time, and the rain is drawn seldom.
 HURRY = """{
@@ -19,47 +20,57 @@ FILL = """
   }"""
 
 
-def saved_walk(seed):
-    stops = [{"background": "alley" if at % 5 else "plain", "seed": seed, "level": 55} for at in range(11)]
-    return {"target": 50, "stops": stops}
-
-
-# `counts` has each one's name and number of walks. Every seed in her walks is 100,000 more than her id.
-def household(counts):
-    return {"walkers": [
-        {"id": id, "name": name, "notebook": {
-            "walks": [saved_walk(100_000 + id) for _ in range(count)], "damaged_count": 0, "is_unreadable": False}}
-        for id, (name, count) in enumerate(counts.items())]}
-
-
 class Tab:
-    def __init__(self, browser, address, context):
-        self.browser, self.session = browser, {}
-        target = self.call("Target.createTarget", url="about:blank", newWindow=True, browserContextId=context)
-        self.session = self.call("Target.attachToTarget", targetId=target["targetId"], flatten=True)
+    def __init__(self, browser, address, context, is_hurried):
+        target = browser.call("Target.createTarget", url="about:blank", newWindow=True, browserContextId=context)
+        self.browser = browser
+        self.session = browser.call("Target.attachToTarget", targetId=target["targetId"], flatten=True)
         self.call("Page.enable")
-        self.call("Page.addScriptToEvaluateOnNewDocument", source=HURRY)
+        if is_hurried:
+            self.call("Page.addScriptToEvaluateOnNewDocument", source=HURRY)
         self.call("Page.navigate", url=address)
-        see(self, "Borrow a coal")
+        self.see("Borrow a coal")
 
     def call(self, method, **params):
-        self.browser.tab = self.session
-        return self.browser.call(method, **params)
+        return self.browser.call(method, self.session, **params)
 
     def evaluate(self, expression):
         return self.call("Runtime.evaluate", expression=expression, returnByValue=True)["result"].get("value")
 
+    def screenshot(self):
+        return self.call("Page.captureScreenshot")["data"]
+
+    def resize(self, width, height):
+        self.call("Emulation.setDeviceMetricsOverride", width=width, height=height, deviceScaleFactor=1, mobile=False)
+
+    def set_media(self, feature, value):
+        self.call("Emulation.setEmulatedMedia", features=[{"name": feature, "value": value}])
+
+    def press(self, label, within="body"):
+        until(f"{label} is pressed", lambda: self.evaluate(f"""{{
+          const controls = [...document.querySelectorAll('{within} :is(button:enabled, label)')]
+          const control = controls.find(it => it.innerText.startsWith('{label}'))
+          control?.click()
+          control !== undefined
+        }}"""))
+
+    def shows(self, words):
+        return words in (self.evaluate("document.body?.innerText") or "")
+
+    def see(self, words):
+        until(f"the page says {words}", lambda: self.shows(words))
+
     def reload(self):
         self.evaluate("document.body.remove()")
         self.call("Page.reload")
-        see(self, "Borrow a coal")
+        self.see("Borrow a coal")
 
     def texts(self, selector):
         return self.evaluate(f"[...document.querySelectorAll('{selector}')].map(it => it.textContent)")
 
     def open_walkers(self):
         if not self.texts(".choice"):
-            press(self, "Walker:")
+            self.press("Walker:")
             until("the walkers are listed", lambda: self.texts(".choice"))
 
     def press_in_list(self, label):
@@ -92,39 +103,41 @@ class Tab:
 
     def remove(self, name):
         self.press_in_list(f"Remove {name}")
-        press(self, "Remove", within="dialog.confirm")
+        self.press("Remove", within="dialog.confirm")
         until("the question has gone", lambda: not self.texts("dialog.confirm"))
         assert self.texts(".refusal") == [], f"removing {name} was refused"
 
     def erase_everyone(self):
         self.open_walkers()
-        press(self, "Erase everyone", within="dialog")
-        press(self, "Erase", within="dialog.confirm")
+        self.press("Erase everyone", within="dialog")
+        self.press("Erase", within="dialog.confirm")
         until("the question has gone", lambda: not self.texts("dialog.confirm"))
 
     def walk_to_stop(self, number):
         if self.texts(".choice"):
-            press(self, "Close", within="dialog")
-        press(self, "Walk again" if self.texts(".doorstep") else "Borrow a coal")
+            self.press("Close", within="dialog")
+        self.press("Walk again" if self.texts(".doorstep") else "Borrow a coal")
         for button in ["I’ll remember it"] + (number - 1) * ["That’s the glow"]:
-            press(self, button)
-        see(self, f"Stop {number} of 11")
+            self.press(button)
+        self.see(f"Stop {number} of 11")
 
     # This gives the heading of her results, such as "Your eyes, after 2 walks".
     def finish_walk(self):
         self.walk_to_stop(11)
         for button in ["That’s the glow", "Line them up"]:
-            press(self, button)
-        see(self, "Your eyes, after")
+            self.press(button)
+        self.see("Your eyes, after")
         return self.texts(".notebook h3")[0]
 
     # This returns at once. The tab hears nothing for a second, and then of each write in turn.
     def hold_up(self):
-        self.browser.tab = self.session
-        self.browser.send("Runtime.evaluate", expression="for (const end = Date.now() + 1000; Date.now() < end;);")
+        self.browser.send("Runtime.evaluate", self.session, expression="for (const end = Date.now() + 1000; Date.now() < end;);")
 
     def stored_text(self):
         return self.evaluate("[localStorage, sessionStorage].flatMap(Object.entries).filter(([key]) => key != 'filler').join()")
+
+    def saved_walkers(self):
+        return json.loads(self.evaluate("localStorage.notebook"))["walkers"]
 
     def counts(self):
         self.open_walkers()
@@ -137,14 +150,20 @@ class Profile:
         self.browser, self.address, self.tabs = browser, address, []
         self.context = browser.call("Target.createBrowserContext")["browserContextId"]
 
-    def open_tab(self):
-        self.tabs.append(Tab(self.browser, self.address, self.context))
+    def open_tab(self, is_hurried=True):
+        self.tabs.append(Tab(self.browser, self.address, self.context, is_hurried))
         return self.tabs[-1]
+
+    # `saved` is stored once, as JSON, and then the page is loaded afresh.
+    def open_with_saved(self, saved, is_hurried=True):
+        tab = self.open_tab(is_hurried)
+        tab.evaluate(f"void (localStorage.notebook = {json.dumps(as_saved(saved))})")
+        tab.reload()
+        return tab
 
     # Each tab has one of these walkers chosen.
     def open_tabs(self, saved, *names):
-        self.open_tab().evaluate(f"localStorage.notebook = {json.dumps(json.dumps(saved, separators=(',', ':')))}")
-        self.tabs[0].reload()
+        self.open_with_saved(saved)
         for at, name in enumerate(names):
             (self.open_tab() if at > 0 else self.tabs[0]).choose(name)
         return list(self.tabs)
@@ -180,7 +199,6 @@ class Profile:
             assert shown == counts, f"a tab has {shown.items() - counts.items()} for {counts.items() - shown.items()}"
 
     def close(self):
-        self.browser.tab = {}
         self.browser.call("Target.disposeBrowserContext", browserContextId=self.context)
 
 
