@@ -1,8 +1,11 @@
-// Everyone who shares this browser, each with a notebook of her own.
+// Everyone who shares this browser, each with a name and a notebook of her own.
 import json { Json, RawJson }
 import unicode
 import ./notebook { Mark, Notebook, read_notebook }
 import ./walk { Walk }
+
+// These are parts, and not modules, so that no other module can change the list of walkers.
+part household/mending, household/placing
 
 pub const max_walkers = 30
 pub const max_name_length = 20
@@ -27,11 +30,6 @@ pub type Household { pub readonly walkers: List<Walker> }
 
 pub Walker is Json
 pub Household is Json
-
-// A walk on its way to its borrower's notebook, where it goes `after` the one that was last when
-// she finished it.
-pub data Arrival { borrower: WalkerId, after: Mark?, walk: Walk }
-pub Arrival is Json
 
 // `unsaved` is for the page, when the browser won't save a change.
 pub type Refusal = no_name | long_name | name_taken | full | gone | unsaved
@@ -121,141 +119,4 @@ pub fn Household.remove(edit self, id: WalkerId, fresh_id: WalkerId) {
 
   at = @walkers.find_where(walker => walker.id == id) else return
   if @walkers.size == 1 { self = Household(id: fresh_id) } else { @walkers.remove(at) }
-}
-
-// For a walk that she has just finished.
-pub fn Household.arrival(self, borrower: WalkerId, walk: Walk) -> Arrival {
-  claim result.borrower == borrower and result.walk == walk
-  claim every walker in @walkers {
-    if walker.id == borrower { result.after == walker.notebook.last_mark() }
-  }
-
-  Arrival { borrower, after: @walker_or_earliest(borrower).notebook.last_mark(), walk }
-}
-
-// The walk goes in the borrower's notebook, or in none if she has been removed.
-pub fn Household.record(edit self, arrival: Arrival) {
-  claim @walkers.size == old @walkers.size
-  claim every at, was in old @walkers {
-    if was.id != arrival.borrower { @walkers[at] == was }
-  }
-
-  claim every at, was in old @walkers {
-    if was.id == arrival.borrower and arrival.walk.is_home() {
-      (walks, place) = (was.notebook.walks, was.notebook.place_after(arrival.after))
-      @walkers[at].id == was.id
-        and @walkers[at].name == was.name
-        and @walkers[at].notebook.walks == walks[..place] + [arrival.walk] + walks[place..]
-    }
-  }
-
-  at = @walkers.find_where(walker => walker.id == arrival.borrower) else return
-  @walkers[at].notebook.add(arrival.walk, arrival.after)
-}
-
-// A walk that's moving into the household is stored in two places for a moment. It's known by its
-// stops, whose seeds are too many to be drawn twice.
-pub fn Household.record_once(edit self, arrival: Arrival) {
-  claim @walkers.size == old @walkers.size
-  claim every at, was in old @walkers {
-    if was.id != arrival.borrower or was.notebook.walks.has(arrival.walk) {
-      @walkers[at] == was
-    } else if arrival.walk.is_home() {
-      @walkers[at].notebook.walks.has(arrival.walk)
-        and @walkers[at].notebook.walks.size == was.notebook.walks.size + 1
-    }
-  }
-
-  if not @walker_or_earliest(arrival.borrower).notebook.walks.has(arrival.walk) { @record(arrival) }
-}
-
-// A saved household is read an entry at a time, and an entry a field at a time, so that damage to
-// one costs no other.
-data Entries is Json { walkers: List<RawJson> }
-data SavedId is Json { id: WalkerId }
-data SavedName is Json { name: Name }
-data SavedNotebook is Json { notebook: RawJson }
-
-// What could be read of one walker.
-data Salvage { id: WalkerId?, name: Name?, notebook: Notebook }
-
-// This is none if the text has neither a list of walkers nor a list of walks. The second is a
-// notebook from before there were walkers, which becomes Me's.
-pub fn read_household(saved: Str) -> Household? {
-  if json.try_decode<Household>(saved) is some(undamaged) { return undamaged }
-  if json.try_decode<Entries>(saved) is some(entries) and not entries.walkers.is_empty() {
-    return mend(entries.walkers.map(entry => salvage(entry.text())))
-  }
-
-  Household(notebook: try read_notebook(saved))
-}
-
-fn salvage(entry: Str) -> Salvage {
-  saved = json.try_decode<SavedNotebook>(entry)
-  notebook = if saved is some(found) { read_notebook(found.notebook.text()) } else { none }
-  Salvage {
-    id: json.try_decode<SavedId>(entry)?.id,
-    name: json.try_decode<SavedName>(entry)?.name,
-    notebook: notebook else Notebook.unreadable(),
-  }
-}
-
-// Whoever has no id or name, or has an earlier walker's, is given one that nobody else has.
-fn mend(salvaged: [Salvage]) -> Household {
-  require not salvaged.is_empty()
-  claim result.walkers.size == salvaged.size
-  claim every at, saved in salvaged { result.walkers[at].notebook == saved.notebook }
-  claim every at, saved in salvaged {
-    if saved.name is some(own) and not is_among(own, salvaged[..at]) {
-      result.walkers[at].name == own
-    }
-  }
-
-  var walkers = List<Walker>()
-  for at, saved in salvaged {
-    invariant walkers.size == at
-
-    // A spare name is nobody's own, so it can't push a later walker out of hers.
-    invariant every done, walker in walkers {
-      salvaged[done].name == walker.name or not is_among(walker.name, salvaged)
-    }
-
-    id = match saved.id {
-      some(own) if walkers.all(other => other.id != own) => own
-      else => spare_id(salvaged, walkers)
-    }
-
-    name = match saved.name {
-      some(own) if walkers.all(other => not are_alike(other.name, own)) => own
-      else => spare_name(salvaged, walkers)
-    }
-
-    walkers.push(Walker { id, name, notebook: saved.notebook })
-  }
-
-  Household { walkers }
-}
-
-fn spare_id(salvaged: [Salvage], walkers: [Walker]) -> WalkerId {
-  var id = first_id + 1
-  while salvaged.any(other => other.id == id) or walkers.any(other => other.id == id) { id += 1 }
-  id
-}
-
-fn spare_name(salvaged: [Salvage], walkers: [Walker]) -> Name {
-  claim not is_among(result, salvaged) and walkers.all(other => not are_alike(other.name, result))
-
-  var number = 1
-  loop {
-    name = Name("Walker {number}")
-    if not is_among(name, salvaged) and not walkers.any(other => are_alike(other.name, name)) {
-      return name
-    }
-
-    number += 1
-  }
-}
-
-fn is_among(name: Str, salvaged: [Salvage]) -> Bool {
-  salvaged.any(other => other.name is some(taken) and are_alike(taken, name))
 }

@@ -55,7 +55,10 @@ fn sound_walk(entry: Str) -> Walk? {
   if walk.is_home() { walk } else { none }
 }
 
-// This tells a walk from those that follow it, and takes little room.
+// This names a walk in little room, by the sum of its 11 seeds. Each seed is one of a million, so
+// two walks have the same sum about once in three million. That's enough, since a mark only has to
+// tell its walk from the few that were added after it, and a mix-up only puts a late walk out of
+// order.
 pub type Mark = Int
 
 fn mark_of(walk: Walk) -> Mark { walk.stops.sum(stop => stop.seed) }
@@ -63,26 +66,26 @@ fn mark_of(walk: Walk) -> Mark { walk.stops.sum(stop => stop.seed) }
 pub fn Notebook.last_mark(self) -> Mark? { mark_of(try @walks.last()) }
 
 // The place just after the walk with this mark, or the end if that walk has since been damaged.
-pub fn Notebook.place_after(self, previous: Mark?) -> Size {
+pub fn Notebook.place_after(self, after: Mark?) -> Size {
   claim result <= @walks.size
-  claim if previous == @last_mark() { result == @walks.size }
+  claim if after == @last_mark() { result == @walks.size }
 
-  mark = previous else return 0
+  mark = after else return 0
   at = @walks.find_last_where(walk => mark_of(walk) == mark) else return @walks.size
   at + 1
 }
 
-// `previous` is the notebook's last mark when she finished this walk, which ends the notice about
-// damage.
-pub fn Notebook.add(edit self, walk: Walk, previous: Mark?) {
-  spec at = old @place_after(previous)
+// The walk goes `after` the one that was last when she finished it. Adding a finished walk also
+// ends her notice of damage, wherever it goes.
+pub fn Notebook.add(edit self, walk: Walk, after: Mark?) {
+  spec at = old @place_after(after)
   claim @walks
     == if walk.is_home() { (old @walks)[..at] + [walk] + (old @walks)[at..] } else { old @walks }
   claim @damaged_count == if walk.is_home() { 0 } else { old @damaged_count }
   claim @is_unreadable == (old @is_unreadable and not walk.is_home())
 
   if not walk.is_home() { return }
-  @walks.insert(@place_after(previous), walk)
+  @walks.insert(@place_after(after), walk)
   (@damaged_count, @is_unreadable) = (0, false)
 }
 
