@@ -3,15 +3,15 @@ import ./background { Background, kinds }
 import ./uncertainty { Variance, are_most_uncertain, is_as_uncertain, is_beyond }
 import ./walk { Walk }
 
-// The effect that was measured at each of her stops at one kind of background.
-pub data Evidence { background: Background, effects: List<Int> }
+// The push that was measured at each of her stops at one kind of background.
+pub data Evidence { background: Background, pushes: List<Int> }
 
 pub fn gather(walks: [Walk], background: Background) -> Evidence {
   claim result.background == background
-  claim result.effects == pushes(walks, background)
-  claim result.effects.size == walks.sum(walk => visits(walk, background))
+  claim result.pushes == pushes(walks, background)
+  claim result.pushes.size == walks.sum(walk => visits(walk, background))
 
-  Evidence { background, effects: walks.flat_map(walk => effects_on(walk, background)) }
+  Evidence { background, pushes: walks.flat_map(walk => pushes_on(walk, background)) }
 }
 
 // The push at each of her stops at this background, in the order that she made them.
@@ -25,25 +25,25 @@ spec fn pushes_before(walk: Walk, end: Int, background: Background) -> List<Int>
 
   range_list(0, end)
     .filter(index => walk.stops[index].background == background)
-    .map(index => walk.reading(index).effect)
+    .map(index => walk.reading(index).push)
 }
 
 spec fn visits(walk: Walk, background: Background) -> Int {
   walk.stops.count(stop => stop.background == background)
 }
 
-fn effects_on(walk: Walk, background: Background) -> List<Int> {
+fn pushes_on(walk: Walk, background: Background) -> List<Int> {
   claim result == pushes_before(walk, walk.stops.size, background)
   claim result.size == visits(walk, background)
 
-  var effects = List<Int>()
+  var found = List<Int>()
   for index, stop in walk.stops {
-    invariant effects == pushes_before(walk, index, background)
+    invariant found == pushes_before(walk, index, background)
 
-    if stop.background == background { effects.push(walk.reading(index).effect) }
+    if stop.background == background { found.push(walk.reading(index).push) }
   }
 
-  effects
+  found
 }
 
 // Whether no kind of scenery is more uncertain than this one, going by the pushes on these walks.
@@ -52,12 +52,12 @@ pub spec fn is_least_certain(walks: [Walk], kind: Background) -> Bool {
     and every other in kinds { is_as_uncertain(pushes(walks, kind), pushes(walks, other)) }
 }
 
-// The kinds whose effect is least certain. There are several if they tie.
+// The kinds whose push is least certain. There are several if they tie.
 pub fn least_certain(walks: [Walk]) -> List<Background> {
   claim not result.is_empty()
   claim result == kinds.filter(kind => is_least_certain(walks, kind))
 
-  samples = kinds.map(kind => gather(walks, kind).effects)
+  samples = kinds.map(kind => gather(walks, kind).pushes)
   are_least_certain = are_most_uncertain(samples)
   prove every at, kind in kinds { are_least_certain[at] == is_least_certain(walks, kind) }
   var chosen = List<Background>()
@@ -93,16 +93,16 @@ proof fn one_push_for_each_visit(walks: [Walk], kind: Background) {
 // because stops that share a plain wall also share its error.
 const margin_errors = 4
 
-// The true effect is very probably within `margin` of `mean`.
+// The true push is very probably within `margin` of `mean`.
 pub data Estimate { mean: F64, margin: F64 }
 
 pub fn Evidence.estimate(self) -> Estimate? {
-  claim (result is none) == @effects.is_empty()
+  claim (result is none) == @pushes.is_empty()
 
-  if @effects.is_empty() { return none }
-  variance = Variance.of(@effects)
+  if @pushes.is_empty() { return none }
+  variance = Variance.of(@pushes)
   Estimate {
-    mean: F64(@effects.sum()) / F64(@effects.size),
+    mean: F64(@pushes.sum()) / F64(@pushes.size),
     margin: F64(margin_errors) * (F64(variance.over) / F64(variance.under)).sqrt(),
   }
 }
@@ -115,21 +115,21 @@ pub type Verdict =
   | looks_brighter
   | looks_dimmer
 
-// If a background makes the ember look brighter, she shades it, so its effect is negative.
+// If a background makes the ember look brighter, she shades it, so its push is negative.
 pub fn Evidence.verdict(self) -> Verdict {
-  spec is_firm = @effects.size >= 3 and is_beyond(@effects, 4)
-  spec is_hint = not is_firm and @effects.size >= 2 and is_beyond(@effects, 2)
-  claim (result == :untried) == @effects.is_empty()
-  claim (result == :looks_brighter) == (is_firm and @effects.sum() < 0)
-  claim (result == :looks_dimmer) == (is_firm and @effects.sum() > 0)
-  claim (result == :perhaps_brighter) == (is_hint and @effects.sum() < 0)
-  claim (result == :perhaps_dimmer) == (is_hint and @effects.sum() > 0)
+  spec is_firm = @pushes.size >= 3 and is_beyond(@pushes, 4)
+  spec is_hint = not is_firm and @pushes.size >= 2 and is_beyond(@pushes, 2)
+  claim (result == :untried) == @pushes.is_empty()
+  claim (result == :looks_brighter) == (is_firm and @pushes.sum() < 0)
+  claim (result == :looks_dimmer) == (is_firm and @pushes.sum() > 0)
+  claim (result == :perhaps_brighter) == (is_hint and @pushes.sum() < 0)
+  claim (result == :perhaps_dimmer) == (is_hint and @pushes.sum() > 0)
 
-  if @effects.is_empty() { return :untried }
-  is_shaded = @effects.sum() < 0
-  if @effects.size >= 3 and uncertainty.stands_out(@effects, margin_errors) {
+  if @pushes.is_empty() { return :untried }
+  is_shaded = @pushes.sum() < 0
+  if @pushes.size >= 3 and uncertainty.stands_out(@pushes, margin_errors) {
     if is_shaded { :looks_brighter } else { :looks_dimmer }
-  } else if @effects.size >= 2 and uncertainty.stands_out(@effects, margin_errors / 2) {
+  } else if @pushes.size >= 2 and uncertainty.stands_out(@pushes, margin_errors / 2) {
     if is_shaded { :perhaps_brighter } else { :perhaps_dimmer }
   } else {
     :unclear

@@ -1,13 +1,13 @@
 import ./samples { walk_of }
 
-fn in_alleys(effects: List<Int>) -> Evidence { Evidence { background: :alley, effects } }
+fn in_alleys(pushes: List<Int>) -> Evidence { Evidence { background: :alley, pushes } }
 
 test "evidence comes from every walk, with its own forgetting taken out" {
   first = walk_of(50, [52, 40, 60, 50, 50, 45, 45, 30, 70, 45, 48])
   second = walk_of(40, [43, 30, 50])
-  expect gather([first, second], :alley).effects == [-11, 23, -13]
-  expect gather([first, second], :lamplit_tile).effects == [-16]
-  expect gather([second], :lamplit_tile).effects == []
+  expect gather([first, second], :alley).pushes == [-11, 23, -13]
+  expect gather([first, second], :lamplit_tile).pushes == [-16]
+  expect gather([second], :lamplit_tile).pushes == []
 }
 
 test "an estimate has the mean, and a margin that narrows as stops agree" {
@@ -16,14 +16,14 @@ test "an estimate has the mean, and a margin that narrows as stops agree" {
   expect in_alleys([-8, -8]).estimate() == Estimate { mean: -8.0, margin: 10.0 }
 }
 
-test "a firm verdict needs three stops, and an effect that's beyond the margin" {
+test "a firm verdict needs three stops, and a push that's beyond the margin" {
   expect in_alleys([-7, -7, -7]).verdict() == :looks_brighter
   expect in_alleys([6, 6, 6, 6]).verdict() == :looks_dimmer
   expect in_alleys([-5, -5, -5, -5]).verdict() == :perhaps_brighter
   expect in_alleys([60, 60]).verdict() == :perhaps_dimmer
 }
 
-test "a hint needs two stops, and an effect that's beyond half the margin" {
+test "a hint needs two stops, and a push that's beyond half the margin" {
   expect in_alleys([]).verdict() == :untried
   expect in_alleys([-30]).verdict() == :unclear
   expect in_alleys([-5, -5]).verdict() == :unclear
@@ -63,11 +63,11 @@ test "then it's those with the fewest stops, unless another's stops disagree" {
 test "kinds that are nearly as uncertain don't tie" {
   // The alley's variance is 1.68800 and the doorway's is 1.68805. The rest have 25/16.
   var walks = List<Walk>()
-  for (kind, effects) in [
+  for (kind, pushes) in [
     (Background.alley, [0, 0, 1, 1, 5][..]),
     (Background.doorway, [0, 0, 0, 0, 5, 5, 7][..]),
   ] {
-    for effect in effects { walks.push(walk_of(50, [50, 50 + effect], route: [kind])) }
+    for push in pushes { walks.push(walk_of(50, [50, 50 + push], route: [kind])) }
   }
 
   for kind in kinds[2..] { walks.push(walk_of(50, [50; 5], route: [kind])) }

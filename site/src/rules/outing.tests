@@ -62,7 +62,7 @@ table push(background: Background) -> Int {
   else         => 0
 }
 
-test "a player's true effects are found, though her memory fades by a level at each stop" {
+test "a player's true pushes are found, though her memory fades by a level at each stop" {
   var walks = List<Walk>()
   for _ in 0..3 {
     walk = play(walks, calm, (background, index) => push(background) - index)
@@ -144,8 +144,8 @@ test "after going back, the new level replaces a slip, and the next stop starts 
   expect outing.place == third and outing.level() == 37
   leave_at(edit outing, [50; 9])
   expect outing.walk.stops.map(it => it.level) == [50, 42, 50, 50, 50, 50, 50, 50, 50, 50, 50]
-  expect outing.walk.reading(1).effect == -8
-  expect summarize(outing.walk).typical_miss.to_fixed(1) == "0.7"
+  expect outing.walk.reading(1).push == -8
+  expect summarize(outing.walk).average_miss.to_fixed(1) == "0.7"
 }
 
 test "mending a plain stop redraws the forgetting on both sides" {
@@ -153,9 +153,9 @@ test "mending a plain stop redraws the forgetting on both sides" {
   leave_at(edit outing, [50, 50, 50, 50, 50, 70])
   outing.go_back()
   leave_at(edit outing, [55, 50, 50, 50, 50, 50])
-  expect outing.walk.readings().map(it => it.drift) == [0, 1, 2, 3, 4, 5, 4, 3, 2, 1, 0]
-  expect outing.walk.reading(4).effect == -4
-  expect summarize(outing.walk).typical_miss.to_fixed(1) == "0.5"
+  expect outing.walk.readings().map(it => it.forgetting) == [0, 1, 2, 3, 4, 5, 4, 3, 2, 1, 0]
+  expect outing.walk.reading(4).push == -4
+  expect summarize(outing.walk).average_miss.to_fixed(1) == "0.5"
 }
 
 // Stop 9 is her second alley. Pushes of 0 and 20 leave it the least certain, and 0 and 0 don't.

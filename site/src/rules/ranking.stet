@@ -1,17 +1,15 @@
 // Whose best walk is best. Every finished walk has the same number of stops, so the lowest total
 // miss is the lowest average, with no rounding.
 import ./household { Walker }
-import ./walk { Walk, stop_count }
-
-fn total_miss(walk: Walk) -> Int { walk.stops.sum(stop => (stop.level - walk.target).abs()) }
+import ./walk { Walk, average_miss }
 
 fn best_miss(walks: [Walk]) -> Int? {
   claim (result is none) == walks.is_empty()
   claim if result is some(best) {
-    walks.any(walk => total_miss(walk) == best) and walks.all(walk => best <= total_miss(walk))
+    walks.any(walk => walk.total_miss() == best) and walks.all(walk => best <= walk.total_miss())
   }
 
-  walks.map(walk => total_miss(walk)).min()
+  walks.map(walk => walk.total_miss()).min()
 }
 
 // Whether this one of her walks beats all that came before it. Another tab may have added more
@@ -20,17 +18,17 @@ pub fn is_best_yet(walks: [Walk], walk: Walk) -> Bool {
   claim result == any at in 1..walks.size {
     walks[at] == walk
       and (every later in at + 1..walks.size { walks[later] != walk })
-      and every earlier in 0..at { total_miss(walk) < total_miss(walks[earlier]) }
+      and every earlier in 0..at { walk.total_miss() < walks[earlier].total_miss() }
   }
 
   at = walks.find_last_where(other => other == walk) else return false
-  best_miss(walks[..at]) is some(best) and total_miss(walk) < best
+  best_miss(walks[..at]) is some(best) and walk.total_miss() < best
 }
 
 // `at` is her place among the walkers, and `best` is the total miss of her best walk.
 pub data Standing { at: Size, best: Int, rank: Int }
 
-pub fn Standing.best_average(self) -> F64 { F64(@best) / F64(stop_count) }
+pub fn Standing.best_average_miss(self) -> F64 { average_miss(@best) }
 
 pub fn standings(walkers: [Walker]) -> List<Standing> {
   claim every at, walker in walkers {
@@ -63,5 +61,5 @@ pub fn standings(walkers: [Walker]) -> List<Standing> {
 }
 
 spec fn has_beaten(walker: Walker, miss: Int) -> Bool {
-  walker.notebook.walks.any(walk => total_miss(walk) < miss)
+  walker.notebook.walks.any(walk => walk.total_miss() < miss)
 }

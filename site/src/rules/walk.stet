@@ -1,4 +1,4 @@
-// A walk home, and how each miss on it splits into forgetting and the background's effect.
+// A walk home, and how each miss on it splits into forgetting and the background's push.
 import json { Json }
 import ./background { Background, Seed }
 import ./glow { Level }
@@ -45,19 +45,19 @@ pub fn Walk.take_back(edit self) -> Stop {
 }
 
 // These are in levels, and are positive where she left the ember brighter than she borrowed it.
-// `drift` is the part of the miss that's plain forgetting, and `effect` is the background's part.
-pub data Reading { miss: Int, drift: Int, effect: Int }
+// The `miss` is split into plain `forgetting` and the background's `push`.
+pub data Reading { miss: Int, forgetting: Int, push: Int }
 
 pub fn Walk.reading(self, index: Size) -> Reading {
   require index < @stops.size
   claim never panics
   claim result.miss == @stops[index].level - @target
-  claim result.drift + result.effect == result.miss
-  claim if @stops[index].background == :plain { result.effect == 0 }
+  claim result.forgetting + result.push == result.miss
+  claim if @stops[index].background == :plain { result.push == 0 }
 
   miss = @miss(index)
-  drift = @drift(index)
-  Reading { miss, drift, effect: miss - drift }
+  forgetting = @forgetting(index)
+  Reading { miss, forgetting, push: miss - forgetting }
 }
 
 pub fn Walk.readings(self) -> List<Reading> {
@@ -67,11 +67,17 @@ pub fn Walk.readings(self) -> List<Reading> {
   List.filled_by(@stops.size, index => @reading(index))
 }
 
+// Her misses, added up without their signs.
+pub fn Walk.total_miss(self) -> Int { @stops.sum(stop => (stop.level - @target).abs()) }
+
+// For a finished walk.
+pub fn average_miss(total_miss: Int) -> F64 { F64(total_miss) / F64(stop_count) }
+
 fn Walk.miss(self, index: Size) -> Int { @stops[index].level - @target }
 
 // Her memory is taken to slide evenly from one plain stop to the next. Until she has reached the
 // next, it's taken to have stayed where it was.
-fn Walk.drift(self, index: Size) -> Int {
+fn Walk.forgetting(self, index: Size) -> Int {
   along = index % plain_every
   before = index - along
   after = before + plain_every
@@ -88,21 +94,21 @@ pub proof fn every_walk_has_three_plain_stops(walk: Walk) {
 
 // Forgetting is the whole number that's nearest to the straight line between two plain stops, as
 // soon as she has left both.
-pub proof fn drift_follows_the_plain_stops(walk: Walk, index: Size, before: Size) {
+pub proof fn forgetting_follows_the_plain_stops(walk: Walk, index: Size, before: Size) {
   require before is 0 | 5 and before <= index <= before + 5 < walk.stops.size
 
   spec from = walk.stops[before].level - walk.target
   spec to = walk.stops[before + 5].level - walk.target
   spec five_times_line = 5 * from + (to - from) * (index - before)
-  claim -2 <= 5 * walk.reading(index).drift - five_times_line <= 2
+  claim -2 <= 5 * walk.reading(index).forgetting - five_times_line <= 2
 }
 
 // Past her latest plain stop, forgetting is her miss at that stop. With the claim above, that
 // covers every stop of every walk, finished or not.
-pub proof fn drift_holds_after_the_latest_plain_stop(walk: Walk, index: Size, latest: Size) {
+pub proof fn forgetting_holds_after_the_latest_plain_stop(walk: Walk, index: Size, latest: Size) {
   require latest <= index < walk.stops.size and walk.stops[latest].background == :plain
   require every later in latest + 1..walk.stops.size { walk.stops[later].background != :plain }
-  claim walk.reading(index).drift == walk.stops[latest].level - walk.target
+  claim walk.reading(index).forgetting == walk.stops[latest].level - walk.target
 }
 
 // However far the scenery fools her, that doesn't move the forgetting, at that stop or at any
@@ -113,17 +119,17 @@ pub proof fn only_plain_stops_measure_forgetting(walk: Walk, other: Walk, index:
     stop.background != :plain or stop.level == other.stops[at].level
   }
 
-  claim walk.reading(index).drift == other.reading(index).drift
+  claim walk.reading(index).forgetting == other.reading(index).forgetting
 }
 
 // Forgetting is never put beyond all that was measured at the plain walls.
-pub proof fn drift_stays_within_the_plain_stops(walk: Walk, index: Size, low: Int, high: Int) {
+pub proof fn forgetting_stays_within_the_plain_stops(walk: Walk, index: Size, low: Int, high: Int) {
   require index < walk.stops.size
   require every stop in walk.stops {
     stop.background != :plain or low <= stop.level - walk.target <= high
   }
 
-  claim low <= walk.reading(index).drift <= high
+  claim low <= walk.reading(index).forgetting <= high
 }
 
 // Someone who misremembers the glow, and then matches that memory everywhere, has fooled only
@@ -131,12 +137,12 @@ pub proof fn drift_stays_within_the_plain_stops(walk: Walk, index: Size, low: In
 pub proof fn forgetting_is_not_blamed_on_scenery(walk: Walk, remembered: Level, index: Size) {
   require index < walk.stops.size
   require every stop in walk.stops { stop.level == remembered }
-  claim walk.reading(index).effect == 0
+  claim walk.reading(index).push == 0
 }
 
 // Someone who gets every plain wall right has forgotten nothing, however the scenery fools her.
 pub proof fn scenery_is_not_blamed_on_forgetting(walk: Walk, index: Size) {
   require index < walk.stops.size
   require every stop in walk.stops { stop.background != :plain or stop.level == walk.target }
-  claim walk.reading(index).drift == 0
+  claim walk.reading(index).forgetting == 0
 }

@@ -13,15 +13,15 @@ fn sign(number: Int) -> Str {
   if number < 0 { "−" } else if number > 0 { "+" } else { "" }
 }
 
-pub fn push_sentence(background: Background, effect: Int) -> Text {
-  if effect == 0 { return "It didn’t move you at all." }
-  way = if effect > 0 { "brighter" } else { "dimmer" }
-  left = "You left it {effect.abs().with_noun("level", "levels")} {way} than forgetting explains."
+pub fn push_sentence(background: Background, push: Int) -> Text {
+  if push == 0 { return "It didn’t move you at all." }
+  way = if push > 0 { "brighter" } else { "dimmer" }
+  left = "You left it {push.abs().with_noun("level", "levels")} {way} than forgetting explains."
 
   // An ember that looks brighter gets shaded, so the usual push is against the way that it seems.
   is_usually_shaded = background.seems == :brighter
   usual = if is_usually_shaded { "looks brighter gets shaded" } else { "looks duller gets fanned" }
-  relation = if (effect < 0) == is_usually_shaded { "the way" } else { "the opposite of the way" }
+  relation = if (push < 0) == is_usually_shaded { "the way" } else { "the opposite of the way" }
   "{left} That’s {relation} that this illusion usually pushes: an ember that {usual}."
 }
 

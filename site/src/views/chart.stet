@@ -58,12 +58,23 @@ pub view Chart(walk: Walk) {
 }
 
 view Column(reading: Reading, scale: Scale, is_plain: Bool) {
-  (zero, drift, miss) = (scale.y(0), scale.y(reading.drift), scale.y(reading.miss))
-  figure = if is_plain { reading.drift } else { reading.effect }
+  (zero, forgetting, miss) = (scale.y(0), scale.y(reading.forgetting), scale.y(reading.miss))
+  figure = if is_plain { reading.forgetting } else { reading.push }
 
-  <rect class="forgetting" width="100%" y={min(zero, drift)} height={(drift - zero).abs()}/>
-  <line class="memory" x1="0" x2="100%" y1={drift} y2={drift}/>
-  <rect class="push" x="34%" width="32%" y={min(drift, miss)} height={(miss - drift).abs()}/>
+  <rect
+    class="forgetting"
+    width="100%"
+    y={min(zero, forgetting)}
+    height={(forgetting - zero).abs()}
+  />
+  <line class="memory" x1="0" x2="100%" y1={forgetting} y2={forgetting}/>
+  <rect
+    class="push"
+    x="34%"
+    width="32%"
+    y={min(forgetting, miss)}
+    height={(miss - forgetting).abs()}
+  />
   <circle class="left" cx="50%" cy={miss} r="5"/>
   <text
     class="figure"

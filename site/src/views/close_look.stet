@@ -39,7 +39,7 @@ pub view CloseLook(walk: Walk, first: Size) {
       </select>
     </header>
     <p>
-      "{explanation(@stop.background)} {push_sentence(@stop.background, walk.reading(@chosen).effect)}"
+      "{explanation(@stop.background)} {push_sentence(@stop.background, walk.reading(@chosen).push)}"
     </p>
     <EmberRow
       key={@chosen}

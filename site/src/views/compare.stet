@@ -30,7 +30,7 @@ pub view Comparison(walkers: List<Walker>, on.close) {
     rank: standing.rank,
     name: walkers[standing.at].name,
     walks: walkers[standing.at].notebook.walks.size,
-    best: standing.best_average(),
+    best: standing.best_average_miss(),
   })
 
   live one_page = Query { page_size: walkers.size }

@@ -73,7 +73,7 @@ view Figures(walk: Walk, summary: Summary) {
   <dl class="stats">
     <div>
       <dt>"Average miss"</dt>
-      <dd>{summary.typical_miss.to_fixed(1)}</dd>
+      <dd>{summary.average_miss.to_fixed(1)}</dd>
       <dd>"Levels from the glow you borrowed"</dd>
     </div>
     <div>
@@ -84,7 +84,7 @@ view Figures(walk: Walk, summary: Summary) {
     <div>
       <dt>"Strongest push"</dt>
       if summary.strongest is some(index) {
-        <dd>{signed(walk.reading(index).effect)}</dd>
+        <dd>{signed(walk.reading(index).push)}</dd>
         <dd>"{walk.stops[index].background.label}, at stop {index + 1}"</dd>
       } else {
         <dd>"0"</dd>

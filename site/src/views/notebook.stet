@@ -45,11 +45,11 @@ table verdict_text(verdict: Verdict, is_to_her: Bool) -> Str {
   :looks_dimmer     | false => "It looks dimmer"
 }
 
-pub fn row_for(evidence: Evidence, is_to_her: Bool = true) -> Row {
-  (estimate, verdict) = (evidence.estimate(), evidence.verdict())
+pub fn row_for(gathered: Evidence, is_to_her: Bool = true) -> Row {
+  (estimate, verdict) = (gathered.estimate(), gathered.verdict())
   Row {
-    background: evidence.background.label,
-    stops: evidence.effects.size,
+    background: gathered.background.label,
+    stops: gathered.pushes.size,
     mean: estimate?.mean,
     margin: estimate?.margin,
     verdict: verdict_text(verdict, is_to_her),

@@ -4,7 +4,7 @@ import extra/data_table
 import ../rules/walk { Walk }
 import ../rules/wording { signed }
 
-data Row { number: Int, background: Text, level: Int, miss: Int, drift: Int, effect: Int }
+data Row { number: Int, background: Text, level: Int, miss: Int, forgetting: Int, push: Int }
 Row is fields.Fields
 
 const columns = [
@@ -12,8 +12,8 @@ const columns = [
   data_table.column("background", "Background"),
   data_table.column("level", "Left at"),
   data_table.column("miss", "Off by"),
-  data_table.column("drift", "Forgetting"),
-  data_table.column("effect", "Push"),
+  data_table.column("forgetting", "Forgetting"),
+  data_table.column("push", "Push"),
 ]
 
 fn row_for(walk: Walk, index: Size) -> Row {
@@ -23,8 +23,8 @@ fn row_for(walk: Walk, index: Size) -> Row {
     background: stop.background.label,
     level: stop.level,
     miss: reading.miss,
-    drift: reading.drift,
-    effect: reading.effect,
+    forgetting: reading.forgetting,
+    push: reading.push,
   }
 }
 
@@ -38,8 +38,8 @@ pub view StopTable(walk: Walk) {
       view cell(row, field) {
         match field {
           "miss" => "{signed(row.miss)}"
-          "drift" => "{signed(row.drift)}"
-          "effect" => "{signed(row.effect)}"
+          "forgetting" => "{signed(row.forgetting)}"
+          "push" => "{signed(row.push)}"
           else => "{@table.cell_text(row, field)}"
         }
       }
