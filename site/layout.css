@@ -60,7 +60,7 @@ canvas.street { height: min(100dvh - 240px, 640px); }
   .prompt { min-height: 84px; }
   .prompt h2 { font-size: 1.25rem; }
   /* Smaller words leave room for a notice that a walk isn't counted. */
-  .damage ~ .advice { font-size: var(--tight-advice); }
+  .uncounted ~ .advice { font-size: var(--tight-advice); }
   .buttons { display: grid; }
   .tend { min-width: 0; }
 }

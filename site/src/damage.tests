@@ -128,7 +128,7 @@ fn results_for(tab: BrowserTab, entries: [Text]) -> List<Text> {
   tab.store(:local, "notebook", notebook_text(entries))
   tab.reload()
   if tab.is_visible("Your last walk") { tab.click("Your last walk") }
-  tab.texts(css(".doorstep > :not(.damage)"))
+  tab.texts(css(".doorstep > :not(.uncounted)"))
 }
 
 test "whatever is damaged, and wherever, the results are those of the sound walks alone" {

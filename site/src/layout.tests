@@ -54,13 +54,13 @@ test "in any window, a notice of damage is in sight, with the picture and the bu
     tab.resize(width, height)
     expect is_in_sight(
       tab,
-      "header button, canvas.street, h2, .damage, .buttons button",
+      "header button, canvas.street, h2, .uncounted, .buttons button",
       width,
       height,
     )
 
     // The words can scroll, but the notice shows without that.
-    (notice, words) = (tab.bounding_box(css(".damage")), tab.bounding_box(css(".prompt")))
+    (notice, words) = (tab.bounding_box(css(".uncounted")), tab.bounding_box(css(".prompt")))
     expect notice.y + notice.height <= words.y + words.height
   }
 }

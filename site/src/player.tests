@@ -195,4 +195,4 @@ pub const all_lost = "Your saved notebook couldn’t be read."
 pub const uncounted = "This walker was removed, so the walk isn’t counted."
 
 // Those that say which walks aren't counted.
-pub fn notices(tab: BrowserTab) -> List<Text> { tab.texts(css(".damage")) }
+pub fn notices(tab: BrowserTab) -> List<Text> { tab.texts(css(".uncounted")) }

@@ -115,6 +115,8 @@ pub type Verdict =
   | looks_brighter
   | looks_dimmer
 
+pub fn Verdict.is_firm(self) -> Bool { self is :looks_brighter | :looks_dimmer }
+
 // If a background makes the ember look brighter, she shades it, so its push is negative.
 pub fn Evidence.verdict(self) -> Verdict {
   spec is_firm = @pushes.size >= 3 and is_beyond(@pushes, 4)

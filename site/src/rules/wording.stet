@@ -1,16 +1,30 @@
 // How figures are put into words.
 import ./background { Background }
+import ./evidence { Estimate, Verdict }
 
 // These use a true minus sign, and give zero no sign.
 pub fn signed(levels: Int) -> Text { "{sign(levels)}{levels.abs()}" }
 
-pub fn signed_mean(levels: F64) -> Text {
+fn signed_mean(levels: F64) -> Text {
   tenths = (levels * 10.0).round().to_int_clamped(-9999, 9999)
   "{sign(tenths)}{tenths.abs() / 10}.{tenths.abs() % 10}"
 }
 
 fn sign(number: Int) -> Str {
   if number < 0 { "−" } else if number > 0 { "+" } else { "" }
+}
+
+pub fn estimate_text(estimate: Estimate) -> Text {
+  "{signed_mean(estimate.mean)} ± {estimate.margin.to_fixed(1)}"
+}
+
+pub table verdict_text(verdict: Verdict) -> Str {
+  :untried          => "Not met yet"
+  :unclear          => "Can’t tell yet"
+  :perhaps_brighter => "Perhaps brighter, but it could be chance"
+  :perhaps_dimmer   => "Perhaps dimmer, but it could be chance"
+  :looks_brighter   => "It looks brighter"
+  :looks_dimmer     => "It looks dimmer"
 }
 
 pub fn push_sentence(background: Background, push: Int) -> Text {

@@ -3,10 +3,11 @@ import fields
 import extra/data_table { Query }
 import widgets/dialog
 import ../rules/background { Background, kinds }
-import ../rules/evidence { gather }
+import ../rules/evidence { Evidence, gather }
 import ../rules/household { Walker }
 import ../rules/ranking { standings }
-import ./notebook { VerdictText, push_text, row_for }
+import ../rules/wording { estimate_text, verdict_text }
+import ./verdict { VerdictText }
 
 // `at` is her place among the walkers.
 data Row { at: Int, rank: Int, name: Text, walks: Int, best: F64 }
@@ -60,10 +61,7 @@ pub view Comparison(walkers: List<Walker>, on.close) {
       <data_table.Table table={@eyes} label="Each background’s effect on each walker">
         view cell(row, field) {
           if Background.from_name(field) is some(kind) {
-            finding = row_for(gather(walkers[row.at].notebook.walks, kind), is_to_her: false)
-            <div class="finding" class.stands-out={finding.is_firm}>
-              <b>{push_text(finding)}</b>" "<VerdictText row={finding}/>
-            </div>
+            <Finding gathered={gather(walkers[row.at].notebook.walks, kind)}/>
           } else {
             <bdi>{row.name}</bdi>
           }
@@ -71,4 +69,17 @@ pub view Comparison(walkers: List<Walker>, on.close) {
       </data_table.Table>
     </section>
   </dialog.Dialog>
+}
+
+// What one walker's stops say about one kind of background.
+view Finding(gathered: Evidence) {
+  verdict = gathered.verdict()
+
+  <div class="finding" class.stands-out={verdict.is_firm()}>
+    <b>
+      if gathered.estimate() is some(estimate) { {estimate_text(estimate)} }
+    </b>
+    " "
+    <VerdictText words={verdict_text(verdict)} is_firm={verdict.is_firm()}/>
+  </div>
 }

@@ -5,7 +5,7 @@ import ../game
 import ../rules/glow { Tending, is_at_limit }
 import ../rules/outing { Outing }
 import ../rules/walk { Stop, stop_count }
-import ./damage_notice { DamageNotice, RemovalNotice }
+import ./uncounted_notice { DamageNotice, RemovalNotice }
 
 const time_before_repeat = 350ms
 const time_between_repeats = 60ms

@@ -9,7 +9,7 @@ import ../rules/walk { Walk }
 import ../rules/wording { signed }
 import ./chart { Chart }
 import ./close_look { CloseLook }
-import ./damage_notice { DamageNotice }
+import ./uncounted_notice { DamageNotice }
 import ./ember_row { EmberRow }
 import ./notebook { NotebookPage }
 import ./stop_table { StopTable }

@@ -6,6 +6,5 @@ circle { fill: var(--push); }
 /* The fourth column is the plot. */
 .notebook :global(th:nth-child(4)) { text-align: center; }
 
-/* The fifth is the verdict. A firm one has weight and an icon too, so color isn't needed to see it. */
+/* The fifth is the verdict. */
 .notebook :global(td:nth-child(5)) { color: var(--muted-foreground); }
-.firm { display: flex; align-items: center; gap: 6px; color: var(--foreground); font-weight: 700; }

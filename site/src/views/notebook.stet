@@ -1,21 +1,14 @@
 // What all her walks together say about each kind of background.
 import fields
-import icons { Icon }
 import extra/data_table
 import ../rules/background { Background, kinds }
 import ../rules/evidence { Estimate, Evidence, Verdict, gather, least_certain }
 import ../rules/walk { Walk }
-import ../rules/wording { either, signed_mean }
+import ../rules/wording { either, estimate_text, verdict_text }
+import ./verdict { VerdictText }
 import ./walkers { EraseButton }
 
-pub data Row {
-  background: Text,
-  stops: Int,
-  mean: F64?,
-  margin: F64?,
-  verdict: Text,
-  is_firm: Bool,
-}
+data Row { background: Text, stops: Int, mean: F64?, margin: F64?, verdict: Text, is_firm: Bool }
 
 Row is fields.Fields
 
@@ -33,40 +26,22 @@ const columns = [
   data_table.column("verdict", "To your eyes"),
 ]
 
-// Only her own notebook speaks to her, and says what she does about it.
-table verdict_text(verdict: Verdict, is_to_her: Bool) -> Str {
-  :untried          | _     => "Not met yet"
-  :unclear          | _     => "Can’t tell yet"
-  :perhaps_brighter | _     => "Perhaps brighter, but it could be chance"
-  :perhaps_dimmer   | _     => "Perhaps dimmer, but it could be chance"
-  :looks_brighter   | true  => "It looks brighter, so you shade it"
-  :looks_brighter   | false => "It looks brighter"
-  :looks_dimmer     | true  => "It looks dimmer, so you fan it"
-  :looks_dimmer     | false => "It looks dimmer"
+// Her own notebook also says what she does about a firm verdict.
+table what_she_does(verdict: Verdict) -> Str {
+  :looks_brighter => ", so you shade it"
+  :looks_dimmer   => ", so you fan it"
+  else            => ""
 }
 
-pub fn row_for(gathered: Evidence, is_to_her: Bool = true) -> Row {
+fn row_for(gathered: Evidence) -> Row {
   (estimate, verdict) = (gathered.estimate(), gathered.verdict())
   Row {
     background: gathered.background.label,
     stops: gathered.pushes.size,
     mean: estimate?.mean,
     margin: estimate?.margin,
-    verdict: verdict_text(verdict, is_to_her),
-    is_firm: verdict is :looks_brighter | :looks_dimmer,
-  }
-}
-
-pub fn push_text(row: Row) -> Text {
-  (some(mean), some(margin)) = (row.mean, row.margin) else return ""
-  "{signed_mean(mean)} ± {margin.to_fixed(1)}"
-}
-
-pub view VerdictText(row: Row) {
-  if row.is_firm {
-    <strong class="firm"><Icon name={icons.eye}/>{row.verdict}</strong>
-  } else {
-    {row.verdict}
+    verdict: "{verdict_text(verdict)}{what_she_does(verdict)}",
+    is_firm: verdict.is_firm(),
   }
 }
 
@@ -91,13 +66,13 @@ pub view NotebookPage(walks: List<Walk>) {
     <data_table.Table table={@table} label="The effect of each background">
       view cell(row, field) {
         match (field, row.mean, row.margin) {
-          ("mean", some(_), _) => "{push_text(row)}"
+          ("mean", some(mean), some(margin)) => "{estimate_text(Estimate { mean, margin })}"
           ("plot", some(mean), some(margin)) => <Interval
             estimate={Estimate { mean, margin }}
             reach={@reach}
           />
           ("plot", _, _) => ""
-          ("verdict", _, _) => <VerdictText row={row}/>
+          ("verdict", _, _) => <VerdictText words={row.verdict} is_firm={row.is_firm}/>
           else => "{@table.cell_text(row, field)}"
         }
       }
