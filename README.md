@@ -36,7 +36,7 @@ Each rule below is given once. Only the sentences from **Proved** up to **Tested
 - **Plain walls.** **Proved:** Stops 1, 6 and 11 are plain, and no others are. **Tested:** They have the gray of the first wall, and the strip has only that gray and the embers.
 - **Scenery.** **Proved:** The patch behind the ember is no lighter than the plain wall for the three kinds that should make it look brighter, and no darker for the other three. That patch or those beside it differ from the wall by at least 40 out of 255. **Tested:** They're painted so, and those beside it are dark or pale as each illusion needs, which is all that tells the two tiles apart.
 - **The next background** can be of the same kind twice running. **Proved:** A stop that isn't plain gets the most uncertain kind, going by each kind's pushes on the earlier walks and this one. A random number picks evenly among kinds that tie. A kind that you've never met comes first, and one whose pushes all agree is more certain than any with fewer stops.
-- **Going back.** **Proved:** You can go back only from stops 2 to 11, and always can on first reaching one, so accepting stop 11 is final. You return to the last stop as you left it, and no other changes. You never go back twice running, or twice to one stop. **Tested:** "Back" does nothing on the way or during a question. The picture is the same, there's no second look at the borrowed glow, and nothing records that you went back.
+- **Going back.** **Proved:** You can go back only from stops 2 to 11, and always can on first reaching one, so accepting stop 11 is final. You return to the last stop as you left it, and no other changes. You never go back twice running, or twice to one stop. **Tested:** "Back" isn't offered on the way, and does nothing during a question. The picture is the same, there's no second look at the borrowed glow, and nothing records that you went back.
 - **Carrying on.** **Proved:** If your earlier walks haven't changed, the walk is then just as if you'd left the new level the first time. The next stop keeps its starting level, seed and tie-break, and forgets your fanning and shading. Its background is still the least certain kind, so your new level, or a walk finished in another tab, can change it.
 
 ## The results
@@ -61,9 +61,9 @@ All of a browser's tabs share one saved household. The proofs here about what th
 - **Only a person's change rewrites the household,** and each starts from the newest saved text, even in a tab that was frozen or whose save had failed. Adding, renaming or removing is refused, and changes nothing, if the browser won't save it. Unsaved walks never cause that. **Proved:** A tab that's following another's save never writes the household, and touches only the keys of late walks.
 - **A walk that can't be saved** still counts in its tab, which says that it wasn't saved. It's stored within five seconds of the next save that has room for it, in whichever tab. It never costs another walk, or undoes a change.
 - **A late walk** is one that its tab has stored by itself, under a key that begins "notebook.late.". Every tab counts it from there, until a later change moves it into the household. Her walks stay in the order that she finished them, even when several are late. **Proved:** It's added to its borrower's notebook just when that doesn't have it already. It goes last if the notebook hasn't changed. If walks have been added at the end since, it goes just before them, provided that none has the same sum of seeds as the walk before it.
-- **"Remove"** takes her name and walks out of the browser, even those that are damaged, late or unsaved, along with all the text that was set aside. A tab that had her chosen moves to the earliest walker left, or to a fresh "Me". **"Erase everyone"** leaves only a fresh "Me", even if the browser refuses every write, in which case it tells other tabs by a channel. **Proved:** The page does neither until you've said yes. Erasing asks the browser to delete the household, every late walk and every copy that was set aside. A removal that isn't refused asks it to delete those copies, and spares no late walk that was read as hers.
+- **"Remove"** takes her name and walks out of the browser, even those that are damaged, late or unsaved, along with all the text that was set aside. A tab that had her chosen moves to the earliest walker left, or to a fresh "Me". **"Erase everyone"** leaves only a fresh "Me", even if the browser refuses every write, in which case it tells other tabs by a channel. **Proved:** The page does neither until you've said yes. Erasing asks the browser to delete the household, every late walk and every copy that was set aside. A removal that isn't refused asks it to delete those copies, and spares no late walk that was read as hers. **Tested:** No stored text then holds her name or walks, declining removes nothing, and other tabs follow, even after a failed save.
 - **A damaged walk,** which can't be read or breaks a rule, is left out whole. Each is checked as it's read. If a notebook isn't a list of walks at all, it's empty, and if none of the text can be read, there's only "Me". Her first screen and results say so, until she next finishes a walk. **Proved:** Once a notebook has been split into walks, every sound one is kept, unchanged and in order, and the rest are counted as damaged. **Tested:** The text is split rightly, undamaged text is read whole, and every figure and background is as for the sound walks alone.
-- **A damaged name,** which can't be read, breaks a rule or repeats an earlier one, becomes the first of "Walker 1", "Walker 2" and so on that nobody has. If the text has more than 30 walkers, they're all kept. **Proved:** She keeps her notebook, and a sound name stays unless an earlier walker has it.
+- **A damaged name,** which can't be read, breaks a rule or repeats an earlier one, becomes the first of "Walker 1", "Walker 2" and so on that nobody has. If the text has more than 30 walkers, they're all kept, and no more can be added. **Proved:** She keeps her notebook, and a sound name stays unless an earlier walker has it.
 - **Older text.** A notebook from before there were walkers becomes Me's. The next save sets damaged or older text aside, under "notebook.replaced" or "notebook.unread", which the page never reads.
 
 Saving has these limits.
